@@ -1,0 +1,80 @@
+const header = "title: T\ngroups: Engineers, buyers\n"
+
+fn errors_in(text: Str) -> List<Text> {
+  var errors = List<Problem>()
+  _ = read(text, edit errors)
+  errors.map(error => error.describe())
+}
+
+test "reads the settings, and what each lesson teaches to whom" {
+  var errors = List<Problem>()
+  outline = read(
+    """
+      # A comment
+      Title: German: Part 1
+      language: de
+      groups: Engineers, buyers
+      names: Anna
+      sentences per new topic: 3
+      explained words per sentence: 0
+
+      lesson: Hello
+      words: Guten Tag
+      grammar for engineers, Buyers: plural
+      lesson: Revision
+      """,
+    edit errors,
+  )
+  expect errors == []
+  entries: List<Entry> = [
+    Entry { topic: :word("Guten Tag"), group: none, line: 10 },
+    Entry { topic: :grammar("plural"), group: "Engineers", line: 11 },
+    Entry { topic: :grammar("plural"), group: "buyers", line: 11 },
+  ]
+  expect outline == Outline {
+    title: "German: Part 1",
+    language: "de",
+    groups: ["Engineers", "buyers"],
+    names: ["Anna"],
+    sentences_per_new_topic: 3,
+    explained_per_sentence: 0,
+    lessons: [Lesson { title: "Hello", entries }, Lesson { title: "Revision" }],
+  }
+}
+
+test "reports every bad line" {
+  lines = [
+    "words: ich",
+    "lesson: One",
+    "ich, du",
+    "words for cooks: Topf",
+    "words for ,: Topf",
+    "wrods: ich",
+    "title: Another",
+    "sentences per new topic: 0",
+  ]
+  expect errors_in(header + lines.join("\n")) == [
+    "outline.txt:3: `words` has to come after a `lesson`",
+    "outline.txt:5: expected a label and a colon, as in `words: ich, du`",
+    "outline.txt:6: \"cooks\" isn't in a `groups` line above",
+    "outline.txt:7: expected a group after `for`",
+    "outline.txt:8: `wrods` isn't a label that an outline can have",
+    "outline.txt:9: `title` is given twice",
+    "outline.txt:10: expected a whole number, 1 or more",
+  ]
+}
+
+test "an empty outline says what it needs" {
+  expect errors_in("") == [
+    "outline.txt: needs a title, as in `title: German at Work`",
+    "outline.txt: needs groups, as in `groups: engineers, buyers`",
+    "outline.txt: needs a lesson, as in `lesson: Greetings`",
+  ]
+}
+
+test "each group can have files of its own" {
+  expect errors_in("groups: ../buyers")[0]
+    == "outline.txt:1: the group \"../buyers\" can't be part of a file's name"
+  expect errors_in("groups: buyers, Buyers")[0]
+    == "outline.txt:1: the group \"Buyers\" is listed twice"
+}
