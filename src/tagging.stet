@@ -1,0 +1,129 @@
+// Splits a tagged sentence, such as "[Die=der] Maschine [läuft=laufen].", into pieces.
+//
+// A word without a tag is its own tag. So no word can slip into a workbook because the tutor forgot
+// to tag it: it's either in the word list, or the sentence is refused.
+import unicode
+import ./input
+
+pub type Role =
+  | between            // spaces and punctuation
+  | free               // a name or a figure, which needs no teaching
+  | words(List<Text>)  // dictionary forms, of which a contraction has several
+
+pub data Piece {
+  text: Text,
+  role: Role,
+  loose: Text,  // The text without a capital that it only has for starting a sentence.
+}
+
+// The word list, and the outline's names. Capitals matter, since "Sie" isn't "sie".
+pub data Vocabulary { meanings: Map<Text, Text>, names: Set<Text> }
+
+pub data BadSentence { message: Text }
+
+type Token = between(Text) | word(text: Text, tag: Text?)
+
+pub fn parse(tagged: Str, vocabulary: Vocabulary) -> List<Piece> {
+  var pieces = List<Piece>(), is_at_start = true
+  for token in tokens(tagged) {
+    match token {
+      :between(text) => {
+        pieces.push(Piece { text, role: :between, loose: text })
+        if text.char_list().any(c => c is '.' | '!' | '?' | '¡' | '¿') { is_at_start = true }
+      }
+      :word(text, tag) => {
+        role = if tag is some(forms) {
+          vocabulary.role_of_tag(forms)
+        } else {
+          vocabulary.role_of_untagged(text, is_at_start)
+        }
+
+        loose = if is_at_start { without_capital(text, role) } else { text }
+        pieces.push(Piece { text, role, loose })
+        is_at_start = false
+      }
+    }
+  }
+
+  pieces
+}
+
+fn tokens(tagged: Str) -> List<Token> {
+  var found = List<Token>(), rest = tagged
+  loop {
+    (outside, after_bracket) = rest.cut('[')
+    if outside.has(']') { fail BadSentence { message: "a ] has no [" } }
+    add_untagged(edit found, outside)
+    opened = after_bracket else return found
+    (inside, closed) = opened.cut(']')
+    if inside.has('[') { fail BadSentence { message: "a [ has no ]" } }
+    rest = closed else fail BadSentence { message: "a [ has no ]" }
+    (text, tag) = inside.cut('=')
+    if text.is_blank() { fail BadSentence { message: "[{inside}] has no word" } }
+    found.push(:word(input.tidy(text), tag.map(forms => input.tidy(forms))))
+  }
+}
+
+// Punctuation inside a word, as in "E-Mail" or "12,50", is part of it.
+fn add_untagged(edit found: List<Token>, text: Str) {
+  var rest = text
+  while not rest.is_empty() {
+    (between, from_word) = unicode.split_prefix_where(rest, c => c.is_space() or is_punctuation(c))
+    if not between.is_empty() { found.push(:between(between)) }
+    (chunk, _) = unicode.split_prefix_where(from_word, c => not c.is_space())
+    (word, _) = unicode.split_suffix_where(chunk, is_punctuation)
+    if not word.is_empty() { found.push(:word(word, none)) }
+    rest = from_word.trim_prefix(word)
+  }
+}
+
+// Unicode calls % and its like punctuation, but they're read aloud.
+fn is_punctuation(c: Char) -> Bool {
+  unicode.category(c).label.starts_with("P") and c is not '%' | '&' | '#' | '§' | '@'
+}
+
+pub fn has_letter(text: Str) -> Bool { text.char_list().any(unicode.is_letter) }
+
+fn Vocabulary.has(self, form: Str) -> Bool { @meanings.has(form) or @names.has(form) }
+
+fn Vocabulary.role_of_tag(self, tag: Str) -> Role {
+  @role_of_forms(tag.split('+').map(form => input.tidy(form)))
+}
+
+fn Vocabulary.role_of_untagged(self, text: Str, is_at_start: Bool) -> Role {
+  lowered = lower_first(text)
+  if is_at_start and lowered != text and @has(lowered) {
+    if @has(text) {
+      fail BadSentence { message: "\"{text}\" needs a tag: [{text}={text}] or [{text}={lowered}]" }
+    }
+
+    return @role_of_forms([lowered])
+  }
+
+  if @has(text) or has_letter(text) { @role_of_forms([text]) } else { :free }
+}
+
+// A name that's also in the word list counts as a word, so that it can't stand in for one.
+fn Vocabulary.role_of_forms(self, forms: [Text]) -> Role {
+  if forms.first_where(form => not @has(form)) is some(unknown) {
+    fail BadSentence { message: "\"{unknown}\" isn't in the word list or among the names" }
+  }
+
+  words = forms.filter(form => @meanings.has(form))
+  if words.is_empty() { :free } else { :words(words) }
+}
+
+fn lower_first(text: Str) -> Text {
+  (first, size) = text.bytes.decode_char(0) else return text
+  "{unicode.lower_char(first)}{text[size..]}"
+}
+
+fn without_capital(text: Str, role: Role) -> Text {
+  :words([form, ..]) = role else return text
+  (initial, _) = form.bytes.decode_char(0) else return text
+  if not unicode.is_lower(initial) { return text }
+
+  // The dictionary form knows its own small letter, which for the Turkish I isn't i.
+  after_initial = text.strip_prefix("{unicode.upper_char(initial)}") else return lower_first(text)
+  "{initial}{after_initial}"
+}

@@ -1,0 +1,68 @@
+fn vocabulary() -> Vocabulary {
+  words = input.split_list(
+    "der, Maschine, laufen, zu, sie, Sie, morgen, guten Tag, E-Mail, Koch, 我, 是, ışık"
+  )
+  Vocabulary {
+    meanings: Map.of(words, word => (word, "a meaning")),
+    names: Set.of(input.split_list("Anna, Koch")),
+  }
+}
+
+// Shows each piece that isn't punctuation as text=tag, or else why the sentence was refused.
+fn tags(tagged: Str) -> Text {
+  pieces = parse(tagged, vocabulary()) catch bad { return bad.message }
+  shown = pieces.filter_map(piece => match piece.role {
+    :between => none
+    :free => some("{piece.text}=")
+    :words(forms) => some("{piece.text}={forms.join("+")}")
+  })
+
+  shown.join(" ")
+}
+
+test tags {
+  "[Die=der] Maschine [läuft=laufen]." => "Die=der Maschine=Maschine läuft=laufen"
+  "„[Guten Tag], Anna!“"               => "Guten Tag=guten Tag Anna="
+  "[zum=zu + der] Koch"                => "zum=zu+der Koch=Koch"
+  "[Annas=Anna] E-Mail: 12,50 € (5 %)" => "Annas= E-Mail=E-Mail 12,50= €= 5= %="
+  "[我][是]Anna。"                     => "我=我 是=是 Anna="
+  "Morgen? Morgen!"                    => "Morgen=morgen Morgen=morgen"
+  "[Sie=sie] laufen, Sie laufen"       => "Sie=sie laufen=laufen Sie=Sie laufen=laufen"
+}
+
+test "a word that can't be identified is refused" {
+  expect tags("der Motor") == "\"Motor\" isn't in the word list or among the names"
+  expect tags("der Morgen") == "\"Morgen\" isn't in the word list or among the names"
+  expect tags("[Motor=]") == "\"\" isn't in the word list or among the names"
+  expect tags("Sie laufen") == "\"Sie\" needs a tag: [Sie=Sie] or [Sie=sie]"
+}
+
+test "brackets have to pair up" {
+  expect tags(each("[der", "[der [zu]")) == "a [ has no ]"
+  expect tags("der] zu") == "a ] has no ["
+  expect tags("[=der]") == "[=der] has no word"
+}
+
+test "a loose word keeps only a capital of its own" {
+  pieces = parse("[Läuft=laufen] Anna? Maschine! [Işık=ışık]. [Die=der]", vocabulary())
+  expect pieces.filter(piece => piece.role != :between).map(piece => piece.loose)
+    == ["läuft", "Anna", "Maschine", "ışık", "die"]
+}
+
+table Fragment | tagged: Str | printed: Str {
+  word         | " zu "      | " zu "
+  tagged_word  | "[die=der]" | "die"
+  figure       | " 1.5 "     | " 1.5 "
+  punctuation  | "…“"        | "…“"
+}
+
+test "the pieces spell the sentence without its tags" (fragments: List<Fragment>) {
+  pieces = parse(fragments.map(fragment => fragment.tagged).join(""), vocabulary())
+  expect pieces.map(piece => piece.text).join("")
+    == fragments.map(fragment => fragment.printed).join("")
+}
+
+test "any text is split or refused, with no letter left untagged" (text: Text) {
+  pieces = parse(text, vocabulary()) catch _ { return }
+  expect pieces.all(piece => piece.role != :between or not has_letter(piece.text))
+}
