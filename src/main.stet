@@ -4,12 +4,12 @@
 import cli
 import io
 import system
+import ./course
 import ./input { Problem }
-import ./outline
 
 // Builds language workbooks from lesson outlines and a bank of sentences.
 data Options {
-  course: cli.File,  // the folder with outline.txt
+  course: cli.File,  // the folder with outline.txt, words.csv and sentences.csv
 }
 
 Options is cli.Cli { course as "COURSE" }
@@ -22,6 +22,14 @@ fn read_text(folder: Path, name: Str) -> Text {
   io.read_text("{folder}/{name}").trim_prefix("\u{feff}")
 }
 
+fn read_files(folder: Path) -> course.Files {
+  course.Files {
+    outline: read_text(folder, input.outline_file),
+    words: read_text(folder, input.words_file),
+    sentences: read_text(folder, input.sentences_file),
+  }
+}
+
 fn print_problems(severity: Str, problems: [Problem]) {
   for problem in problems {
     Log.line(system.unquoted_line("{severity}: {problem.describe()}"))
@@ -30,12 +38,15 @@ fn print_problems(severity: Str, problems: [Problem]) {
 
 fn main() -> u8 {
   options = cli.read<Options>("workbooks") catch e { return cli.report(e) }
-  text = read_text(options.course.path(), input.outline_file) catch e {
+  files = read_files(options.course.path()) catch e {
     return io.report(exit_unreadable, "workbooks: {e}")
   }
 
-  var errors = List<Problem>()
-  _ = outline.read(text, edit errors)
-  print_problems("error", errors)
-  if errors.is_empty() { 0 } else { exit_bad_course }
+  material = course.read(files) catch mistakes {
+    print_problems("error", mistakes.errors)
+    return exit_bad_course
+  }
+
+  print_problems("warning", material.warnings)
+  0
 }

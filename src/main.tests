@@ -4,11 +4,28 @@ import server/scenarios { CommandResult, run_command, write_file }
 const small_outline = "\u{feff}title: T\r\ngroups: buyers\r\nlesson: One\r\nwords: ich\r\n"
 
 fn with_course(scene: fn()) {
-  scenarios.run(main, autostart: false, files: [("course/outline.txt", small_outline)], scene)
+  scenarios.run(
+    main,
+    autostart: false,
+    files: [
+      ("course/outline.txt", small_outline),
+      ("course/words.csv", "\u{feff}word,meaning\r\nich,I\r\n"),
+      ("course/sentences.csv", "sentence,translation,grammar\r\nIch!,Me!,\r\n"),
+    ],
+    scene,
+  )
 }
 
 test "accepts a course that was saved on Windows" with scenarios {
   with_course(() => { expect run_command("course") == CommandResult {} })
+}
+
+test "a sentence that's left out is only a warning" with scenarios {
+  with_course(() => {
+    write_file("course/sentences.csv", "sentence,translation,grammar\nIch!,,\n")
+    expect run_command("course")
+      == CommandResult { stderr: "warning: sentences.csv:2: left out: it has no translation\n" }
+  })
 }
 
 test "a mistake in the course exits with 1" with scenarios {

@@ -16,6 +16,12 @@ pub data Piece {
   loose: Text,  // The text without a capital that it only has for starting a sentence.
 }
 
+pub fn Piece.words(self) -> List<Text> {
+  if @role is :words(forms) { forms } else { [] }
+}
+
+pub fn join(pieces: [Piece]) -> Text { pieces.map(piece => piece.text).join("") }
+
 // The word list, and the outline's names. Capitals matter, since "Sie" isn't "sie".
 pub data Vocabulary { meanings: Map<Text, Text>, names: Set<Text> }
 

@@ -58,8 +58,7 @@ table Fragment | tagged: Str | printed: Str {
 
 test "the pieces spell the sentence without its tags" (fragments: List<Fragment>) {
   pieces = parse(fragments.map(fragment => fragment.tagged).join(""), vocabulary())
-  expect pieces.map(piece => piece.text).join("")
-    == fragments.map(fragment => fragment.printed).join("")
+  expect join(pieces) == fragments.map(fragment => fragment.printed).join("")
 }
 
 test "any text is split or refused, with no letter left untagged" (text: Text) {

@@ -4,5 +4,7 @@ set -eu
 
 mkdir course
 printf 'title: T\ngroups: buyers\nlesson: One\n' > course/outline.txt
+echo word,meaning > course/words.csv
+echo sentence,translation,grammar > course/sentences.csv
 "$PROGRAM" course
 "$PROGRAM" --help | grep -q usage

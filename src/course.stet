@@ -1,0 +1,111 @@
+// Reads the tutor's three files, and checks them against each other.
+import ./input { Problem, Row }
+import ./outline { Outline, Topic }
+import ./sentence { Sentence }
+import ./tagging { BadSentence, Vocabulary }
+
+pub data Files { outline: Text, words: Text, sentences: Text }
+
+pub data Course {
+  outline: Outline,
+  meanings: Map<Text, Text>,
+  bank: List<Sentence>,
+  warnings: List<Problem>,  // One for each sentence that was left out of the bank.
+}
+
+pub data Mistakes { errors: List<Problem> }
+
+// A bad sentence is only left out, since a shared bank may hold many that this course can't use.
+pub fn read(files: Files) -> Course {
+  var errors = List<Problem>()
+  lessons = outline.read(files.outline, edit errors)
+  (word_rows, sentence_rows) = (
+    input.read_rows(input.words_file, files.words, ["word", "meaning"]),
+    input.read_rows(input.sentences_file, files.sentences, ["sentence", "translation", "grammar"]),
+  ) catch problem {
+    fail Mistakes { errors: errors + [problem] }
+  }
+
+  meanings = read_meanings(word_rows, edit errors)
+  errors.append(unlisted_words(lessons, meanings))
+  if not errors.is_empty() { fail Mistakes { errors } }
+
+  var warnings = List<Problem>()
+  vocabulary = Vocabulary { meanings, names: Set.of(lessons.names) }
+  bank = read_bank(sentence_rows, vocabulary, topics_in(lessons), edit warnings)
+  Course { outline: lessons, meanings, bank, warnings }
+}
+
+pub fn Course.meaning(self, word: Str) -> Text {
+  @meanings.get(word) else panic("every word of a lesson or a sentence is in the word list")
+}
+
+fn read_meanings(rows: [Row], edit errors: List<Problem>) -> Map<Text, Text> {
+  var meanings = Map<Text, Text>()
+  for row in rows {
+    word = row.cells[0]
+    meaning = row.cells[1]
+    if word.is_empty() or meaning.is_empty() {
+      message = "needs both a word and its meaning"
+      errors.push(Problem { file: input.words_file, line: row.line, message })
+    } else if meanings.has(word) {
+      message = "\"{word}\" is listed twice"
+      errors.push(Problem { file: input.words_file, line: row.line, message })
+    }
+
+    meanings[word] = meaning
+  }
+
+  meanings
+}
+
+fn unlisted_words(lessons: Outline, meanings: Map<Text, Text>) -> List<Problem> {
+  var errors = List<Problem>()
+  for entry in lessons.lessons.flat_map(lesson => lesson.entries) {
+    if entry.topic is :word(word) and not meanings.has(word) {
+      message = "\"{word}\" isn't in {input.words_file}"
+      errors.push_unique(Problem { file: input.outline_file, line: entry.line, message })
+    }
+  }
+
+  errors
+}
+
+fn topics_in(lessons: Outline) -> Set<Topic> {
+  Set.of(lessons.lessons.flat_map(lesson => lesson.entries.map(entry => entry.topic)))
+}
+
+fn read_bank(
+  rows: [Row],
+  vocabulary: Vocabulary,
+  outlined: Set<Topic>,
+  edit warnings: List<Problem>,
+) -> List<Sentence> {
+  var bank = List<Sentence>(), lines_by_text = Map<Text, Int>()
+  for row in rows {
+    {
+      found = read_sentence(row, vocabulary, outlined)
+      first_line = lines_by_text.get_or_insert(found.text(), row.line)
+      if first_line != row.line { fail BadSentence { message: "it repeats line {first_line}" } }
+      bank.push(found)
+    } catch bad {
+      message = "left out: {bad.message}"
+      warnings.push(Problem { file: input.sentences_file, line: row.line, message })
+    }
+  }
+
+  bank
+}
+
+fn read_sentence(row: Row, vocabulary: Vocabulary, outlined: Set<Topic>) -> Sentence {
+  pieces = tagging.parse(row.cells[0], vocabulary)
+  translation = row.cells[1]
+  grammar = input.split_list(row.cells[2])
+  if pieces.all(piece => piece.role == :between) { fail BadSentence { message: "it has no words" } }
+  if translation.is_empty() { fail BadSentence { message: "it has no translation" } }
+  if grammar.first_where(point => not outlined.has(:grammar(point))) is some(unknown) {
+    fail BadSentence { message: "no lesson teaches the grammar \"{unknown}\"" }
+  }
+
+  Sentence.new(row.line, pieces, translation, grammar)
+}
