@@ -22,15 +22,38 @@ pub fn Syllabus.new(lessons: [Lesson], group: Str) -> Syllabus {
     }
   }
 
-  var first_lesson = Map<Topic, Size>()
+  var syllabus = Syllabus { first_lesson: Map() }
   for at, lesson in lessons {
-    for entry in lesson.entries {
-      is_for_group = entry.group is none or entry.group == group
-      if is_for_group and not first_lesson.has(entry.topic) { first_lesson[entry.topic] = at }
+    invariant every earlier in 0..at {
+      every topic: Topic {
+        if teaches(lessons[earlier], group, topic) { syllabus.knows(topic, earlier) }
+      }
     }
+
+    invariant every topic, first in syllabus.first_lesson {
+      first < at and teaches(lessons[first], group, topic)
+    }
+
+    syllabus.add(lesson, at, group)
   }
 
-  Syllabus { first_lesson }
+  syllabus
+}
+
+fn Syllabus.add(edit self, lesson: Lesson, at: Size, group: Str) {
+  claim every topic: Topic {
+    @first_lesson.get(topic)
+      == if not (old @first_lesson).has(topic) and teaches(lesson, group, topic) {
+        some(at)
+      } else {
+        (old @first_lesson).get(topic)
+      }
+  }
+
+  for entry in lesson.entries {
+    is_for_group = entry.group is none or entry.group == group
+    if is_for_group and not @first_lesson.has(entry.topic) { @first_lesson[entry.topic] = at }
+  }
 }
 
 // A lesson's exercises come after its teaching, so they may use what it taught.
@@ -53,9 +76,51 @@ pub fn Syllabus.due_in(self, lesson: Size) -> List<Topic> {
   due
 }
 
+// How many lessons after a topic's teaching its nth review falls.
+spec fn nth_review(n: Int) -> Int {
+  claim result >= 0
+
+  if n <= 0 { 0 } else { 2 * nth_review(n - 1) + 1 }
+}
+
+pub proof fn waits_widen(n: Int) {
+  require n >= 1
+  claim nth_review(n + 1) - nth_review(n) > nth_review(n) - nth_review(n - 1) > 0
+}
+
+proof fn reviews_are_in_order(m: Int, n: Int) {
+  require m <= n
+  claim nth_review(m) <= nth_review(n)
+  decreases n - m
+
+  if m < n { reviews_are_in_order(m, n - 1) }
+}
+
 // The waits between reviews are 1, 2, 4, 8, … lessons.
 pub fn is_review_due(lessons_since_taught: Int) -> Bool {
+  claim result == any n: Int { n >= 1 and nth_review(n) == lessons_since_taught }
+
   var review = 1
-  while review < lessons_since_taught { review = 2 * review + 1 }
+  spec var count = 1
+  while review < lessons_since_taught {
+    invariant count >= 1 and review == nth_review(count)
+    invariant count == 1 or nth_review(count - 1) < lessons_since_taught
+
+    review = 2 * review + 1
+    spec count += 1
+  }
+
+  prove every n: Int {
+    if n >= count { nth_review(n) >= review }
+  } by {
+    if n >= count { reviews_are_in_order(count, n) }
+  }
+
+  prove every n: Int {
+    if 1 <= n < count { nth_review(n) < lessons_since_taught }
+  } by {
+    if n < count { reviews_are_in_order(n, count - 1) }
+  }
+
   review == lessons_since_taught
 }
