@@ -1,4 +1,5 @@
 // Reads the tutor's three files, and checks them against each other.
+import ./bank { Bank }
 import ./input { Problem, Row }
 import ./outline { Outline, Topic }
 import ./sentence { Sentence }
@@ -9,7 +10,7 @@ pub data Files { outline: Text, words: Text, sentences: Text }
 pub data Course {
   outline: Outline,
   meanings: Map<Text, Text>,
-  bank: List<Sentence>,
+  bank: Bank,
   warnings: List<Problem>,  // One for each sentence that was left out of the bank.
 }
 
@@ -80,14 +81,14 @@ fn read_bank(
   vocabulary: Vocabulary,
   outlined: Set<Topic>,
   edit warnings: List<Problem>,
-) -> List<Sentence> {
-  var bank = List<Sentence>(), lines_by_text = Map<Text, Int>()
+) -> Bank {
+  var bank = Bank.new(), lines_by_text = Map<Text, Int>()
   for row in rows {
     {
       found = read_sentence(row, vocabulary, outlined)
       first_line = lines_by_text.get_or_insert(found.text(), row.line)
       if first_line != row.line { fail BadSentence { message: "it repeats line {first_line}" } }
-      bank.push(found)
+      bank.add(found)
     } catch bad {
       message = "left out: {bad.message}"
       warnings.push(Problem { file: input.sentences_file, line: row.line, message })

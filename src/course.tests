@@ -10,7 +10,7 @@ fn errors_in(files: Files) -> List<Text> {
 }
 
 test "a sentence's topics are its words and its grammar, once each" {
-  [found] = read(good).bank else panic("expected one sentence")
+  [found] = read(good).bank.sentences else panic("expected one sentence")
   expect found.text() == "Ich bin ich, hier."
   expect found.translation == "I'm me here."
   expect found.topics == [:word("ich"), :word("sein"), :word("hier"), :grammar("present")]
@@ -19,7 +19,7 @@ test "a sentence's topics are its words and its grammar, once each" {
 test "a sentence that can't be used is left out, with the reason" {
   more = "Du.,You.,\nIch.,,\n?,What?,\nIch.,Me.,past\n\"Ich [bin=sein] ich, hier.\",Again.,\n"
   found = read(Files { ..good, sentences: good.sentences + more })
-  expect found.bank.size == 1
+  expect found.bank.sentences.size == 1
   expect found.warnings.map(warning => warning.describe()) == [
     "sentences.csv:3: left out: \"Du\" isn't in the word list or among the names",
     "sentences.csv:4: left out: it has no translation",

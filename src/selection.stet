@@ -1,0 +1,63 @@
+// Chooses the sentences for one lesson.
+import ./bank { Bank }
+import ./outline { Topic }
+import ./sentence { Sentence }
+import ./syllabus { Syllabus }
+
+// How far a group has come, which decides what it can read.
+pub data Level { syllabus: read Syllabus, lesson: Size, explained_per_sentence: Int }
+
+pub fn Level.knows(self, topic: Topic) -> Bool { @syllabus.knows(topic, @lesson) }
+
+pub fn Level.untaught(self, sentence: Sentence) -> List<Topic> {
+  sentence.topics.filter(topic => not @knows(topic))
+}
+
+// A few untaught words can be explained on the page, but grammar can't.
+pub fn Level.allows(self, sentence: Sentence) -> Bool {
+  untaught = @untaught(sentence)
+  untaught.size <= @explained_per_sentence and untaught.all(topic => topic is :word(_))
+}
+
+pub type Purpose = practice | review
+
+// A topic that a lesson should have, and in how many sentences.
+pub data Need { topic: Topic, purpose: Purpose, sentences: Int }
+
+pub fn needs_at(level: Level, sentences_per_new_topic: Int) -> List<Need> {
+  new = level.syllabus.new_in(level.lesson)
+    .map(topic => Need { topic, purpose: :practice, sentences: sentences_per_new_topic })
+  due = level.syllabus.due_in(level.lesson)
+    .map(topic => Need { topic, purpose: :review, sentences: 1 })
+  new + due
+}
+
+// Returns the ids of sentences that meet each need as far as the bank can. `times_used` counts each
+// sentence's earlier appearances in this workbook.
+pub fn select(bank: Bank, level: Level, needs: [Need], times_used: [Int]) -> List<Size> {
+  var chosen = List<Size>()
+
+  // Rare topics go first, since their sentences bring the common words along.
+  for need in needs.sorted_by(each_need => bank.ids_with(each_need.topic).size) {
+    while not is_met(need, bank, chosen) {
+      unmet =
+        Set.of(needs.filter(other => not is_met(other, bank, chosen)).map(other => other.topic))
+      best = bank.ids_with(need.topic)
+          .filter(id => not chosen.has(id) and level.allows(bank.sentences[id]))
+          .min_by(id => rank(bank.sentences[id], level, times_used[id], unmet))
+        else break
+      chosen.push(best)
+    }
+  }
+
+  chosen
+}
+
+fn is_met(need: Need, bank: Bank, chosen: [Size]) -> Bool {
+  chosen.count(id => bank.sentences[id].topics.has(need.topic)) >= need.sentences
+}
+
+// Lower is better: the fewest words to explain, then the least seen, then the most needs met.
+fn rank(sentence: Sentence, level: Level, times_used: Int, unmet: Set<Topic>) -> (Int, Int, Int) {
+  (level.untaught(sentence).size, times_used, -sentence.topics.count(topic => unmet.has(topic)))
+}
