@@ -1,0 +1,71 @@
+// Turns one sentence into a question.
+import random { Rng }
+import ./course { Course }
+import ./selection { Level }
+import ./sentence { Sentence }
+import ./tagging
+
+pub data Gloss { word: Text, meaning: Text }
+
+// A sentence with its explanations, which go wherever it does.
+pub data Card { sentence: Sentence, glosses: List<Gloss> }
+
+pub fn card_for(sentence: Sentence, level: Level, course: Course) -> Card {
+  var glosses = List<Gloss>()
+  for topic in sentence.topics {
+    if topic is :word(word) and not level.knows(topic) {
+      glosses.push(Gloss { word, meaning: course.meaning(word) })
+    }
+  }
+
+  Card { sentence, glosses }
+}
+
+pub type Task =
+  | gap(before: Text, answer: Text, after: Text)
+  | ordering(tiles: List<Text>)
+  | translation
+
+// Every question shows its translation, so that the learner knows which sentence is meant.
+pub data Question { card: Card, task: Task }
+
+pub fn Question.answer(self) -> Text {
+  match @task {
+    :gap(_, answer, _) => answer
+    :ordering(_) | :translation => @card.sentence.text()
+  }
+}
+
+// Blanks out one piece of the sentence.
+pub fn gap(card: Card, at: Size) -> Question {
+  pieces = card.sentence.pieces
+  before = tagging.join(pieces[..at])
+  after = tagging.join(pieces[at + 1..])
+  Question { card, task: :gap(before, pieces[at].text, after) }
+}
+
+// Punctuation and a starting capital would show where a word goes.
+pub fn tiles_of(sentence: Sentence) -> List<Text> {
+  sentence.pieces.filter(piece => piece.role != :between).map(piece => piece.loose)
+}
+
+// With two words, the only wrong order would give the right one away.
+const fewest_tiles = 3
+
+// Returns none if the sentence has too few different words to jumble.
+pub fn ordering(card: Card, edit rng: Rng) -> Question? {
+  in_order = tiles_of(card.sentence)
+  if in_order.size < fewest_tiles { return none }
+  Question { card, task: :ordering(try jumble(in_order, edit rng)) }
+}
+
+fn jumble(in_order: [Text], edit rng: Rng) -> List<Text>? {
+  var tiles = copy in_order
+  rng.shuffle(edit tiles)
+  if tiles == in_order {
+    different = try in_order.find_where(tile => tile != in_order[0])
+    tiles.swap(0, different)
+  }
+
+  tiles
+}

@@ -1,0 +1,37 @@
+import ./samples
+import ./syllabus { Syllabus }
+
+// A card for buyers who know only "der" and "Motor".
+pub fn sample_card(row: Str) -> Card {
+  course = samples.course_of("lesson: One\nwords: der, Motor", [row])
+  syllabus = Syllabus.new(course.outline.lessons, "buyers")
+  level = Level { syllabus, lesson: 0, explained_per_sentence: 1 }
+  card_for(course.bank.sentences[0], level, course)
+}
+
+test "a card explains just the untaught words, by their dictionary forms" {
+  expect sample_card("Der Motor, Anna!|x|").glosses == []
+  expect sample_card("Der Motor [läuft=laufen].|x|").glosses
+    == [Gloss { word: "laufen", meaning: "to run" }]
+  expect sample_card("[Zum=zu+der] Motor.|x|").glosses == [Gloss { word: "zu", meaning: "to" }]
+}
+
+test "a gap's answer is the form that the sentence has" {
+  question = gap(sample_card("Der Motor [läuft=laufen].|x|"), 4)
+  expect question.task == :gap("Der Motor ", "läuft", ".")
+  expect question.answer() == "läuft"
+}
+
+test "an ordering has the sentence's words, never in order" (seed: u32) {
+  var rng = random.new(seed)
+  question = ordering(sample_card("Der Motor [läuft=laufen].|x|"), edit rng) else panic("3 words")
+  :ordering(tiles) = question.task else panic("it's an ordering")
+  expect tiles.sorted() == ["Motor", "der", "läuft"]
+  expect tiles != ["der", "Motor", "läuft"]
+  expect question.answer() == "Der Motor läuft."
+}
+
+test "a short or repetitive sentence makes no ordering" {
+  var rng = random.new(1)
+  expect ordering(sample_card(each("Der Motor.|x|", "Hier, hier, hier!|x|")), edit rng) is none
+}
