@@ -1,0 +1,71 @@
+// A run of questions under one heading, none of which gives away a gap's answer.
+import text_search
+import unicode
+import ./question { Question }
+import ./tagging
+
+pub table Kind | instruction: Str {
+  gap          | "Fill the gaps"
+  ordering     | "Put the words in order"
+  translation  | "Translate"
+}
+
+pub type Exercise {
+  pub readonly number: Text,
+  pub readonly heading: Text,
+  pub readonly questions: List<Question>,
+}
+  // A gap's answer isn't printed in the heading, or in any question, including its own.
+  claim every asked in @questions {
+    not gives_away(@heading, asked)
+      and every other in @questions { not gives_away(printed(other), asked) }
+  }
+
+pub fn Exercise.new(take number: Text, kind: Kind) -> Exercise {
+  Exercise { heading: "{number} {kind.instruction}", number, questions: [] }
+}
+
+// Adds the question, unless that would give away a gap's answer. Returns whether it did.
+pub fn Exercise.add(edit self, question: Question) -> Bool {
+  claim @questions == if result { old @questions + [question] } else { old @questions }
+
+  shown = printed(question)
+  if gives_away(@heading, question) or gives_away(shown, question) { return false }
+  if @questions.any(other => gives_away(shown, other) or gives_away(printed(other), question)) {
+    return false
+  }
+
+  @questions.push(question)
+  true
+}
+
+// All the text that a workbook shows for a question, apart from its number. Whatever is added to a
+// question in pages.stet has to be added here too.
+fn printed(question: Question) -> Text {
+  prompt = match question.task {
+    :gap(before, _, after) => "{before} {after}"
+    :ordering(tiles) => tiles.join(" ")
+    :translation => ""
+  }
+
+  glosses = question.card.glosses.map(gloss => "{gloss.word} {gloss.meaning}")
+  "{prompt} {question.card.sentence.translation} {glosses.join(" ")}"
+}
+
+// An answer without letters always counts as given away, since it could be a question's number.
+fn gives_away(text: Str, question: Question) -> Bool {
+  :gap(_, answer, _) = question.task else return false
+  not tagging.has_letter(answer) or is_printed_in(answer, text)
+}
+
+// Part of a longer word counts, as "Maschine" can be copied from "Kaffeemaschinen".
+fn is_printed_in(answer: Str, text: Str) -> Bool { fold(text).contains(fold(answer)) }
+
+// Drops the differences that wouldn't stop a learner from copying: case, accents and punctuation.
+fn fold(text: Str) -> Text {
+  plain = text_search.fold(unicode.fold_full(text))
+  unicode
+    .split_where(plain, c => c.is_space() or unicode.is_punctuation_or_symbol(c))
+    .filter(word => not word.is_empty())
+    .join(" ")
+}

@@ -1,0 +1,42 @@
+import ./question { sample_card }
+
+// The gap is at the sentence's first word.
+fn gap_in(row: Str) -> Question { question.gap(sample_card(row), 0) }
+
+fn accepted(rows: [Str]) -> List<Bool> {
+  var exercise = Exercise.new("1.1", :gap)
+  rows.map(row => exercise.add(gap_in(row)))
+}
+
+test is_printed_in {
+  "Maschine", "Die Kaffeemaschinen" => true
+  "Tür", "TUR"                      => true
+  "Straße", "STRASSE"               => true
+  "geht’s gut", "Wie geht's, gut?"  => true
+  "工程师", "我是工程师。"          => true
+  "Maschine", "the machine"         => false
+}
+
+test "a question can't give away its own answer" {
+  expect accepted(["Motor hier.|Engine here.|"]) == [true]
+  expect accepted(["Motor, Motor!|Engine, engine!|"]) == [false]
+  expect accepted(["[Hotel=Motor] hier.|Hotel here.|"]) == [false]
+}
+
+test "nor can an explanation, the heading or a question's number" {
+  expect accepted(["[Pump=Motor] [P=Pumpe].|x|"]) == [false]
+  expect accepted(["[Run=Motor] [läuft=laufen].|x|"]) == [false]
+  expect accepted(["[Gap=Motor] hier.|x|"]) == [false]
+  expect accepted(["[3=Motor] hier.|x|"]) == [false]
+}
+
+test "nor can an earlier or a later question" {
+  hides = "Motor hier.|x|"
+  shows = each("Der [Motoren=Motor].|x|", "Der Preis.|The motor's price.|")
+  expect accepted([hides, shows]) == [true, false]
+  expect accepted([shows, hides]) == [true, false]
+}
+
+test "two gaps may have the same answer, since neither prints it" {
+  expect accepted(["Motor hier.|x|", "Motor dort.|x|"]) == [true, true]
+}
