@@ -21,8 +21,15 @@ pub type Exercise {
       and every other in @questions { not gives_away(printed(other), asked) }
   }
 
-pub fn Exercise.new(take number: Text, kind: Kind) -> Exercise {
-  Exercise { heading: "{number} {kind.instruction}", number, questions: [] }
+// Gaps have to be added one at a time, since any of them may be refused.
+pub fn Exercise.new(
+  take number: Text,
+  kind: Kind,
+  take questions: List<Question> = [],
+) -> Exercise {
+  require questions.all(each_question => each_question.task is not :gap(_, _, _))
+
+  Exercise { heading: "{number} {kind.instruction}", number, questions }
 }
 
 // Adds the question, unless that would give away a gap's answer. Returns whether it did.
