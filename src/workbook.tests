@@ -1,0 +1,46 @@
+import ./samples
+import ./selection { Purpose }
+
+const lessons = """
+  sentences per new topic: 1
+  lesson: One
+  words: hier
+  words for engineers: Motor
+  lesson: Two
+  words: dort
+  grammar: questions
+  lesson: Three
+  lesson: Four
+  """
+
+fn sentences_in(chapter: Chapter) -> List<Text> {
+  chapter.exercises
+    .flat_map(exercise => exercise.questions)
+    .map(asked => asked.card.sentence.text())
+    .sorted()
+}
+
+test "older words come back when they're due, in fresh sentences" {
+  course = samples.course_of(lessons, ["Hier.|x|", "Hier!|x|", "Dort?|x|questions", "Motor.|x|"])
+  expect plan(course, "buyers").chapters.map(sentences_in)
+    == [["Hier."], ["Dort?", "Hier!"], ["Dort?"], ["Hier."]]
+  expect plan(course, "engineers").chapters.map(sentences_in)
+    == [["Hier.", "Motor."], ["Dort?", "Hier!", "Motor."], ["Dort?"], ["Hier.", "Motor."]]
+}
+
+test "what the bank can't supply is listed as missing, lesson by lesson" {
+  course = samples.course_of(lessons, ["Hier, dort?|x|questions"])
+  practice = (Purpose.practice, 1)
+  review = (Purpose.review, 1)
+  missing = plan(course, "engineers").chapters.map(
+    chapter => chapter.missing.map(
+      shortfall => (shortfall.need.topic, (shortfall.need.purpose, shortfall.sentences))
+    )
+  )
+  expect missing == [
+    [(:word("hier"), practice), (:word("Motor"), practice)],
+    [(:word("Motor"), review)],
+    [],
+    [(:word("Motor"), review)],
+  ]
+}
