@@ -5,6 +5,12 @@ import ./input { Problem }
 // Something that's taught. A word is named by its dictionary form, and may be a set phrase.
 pub type Topic = word(Text) | grammar(Text)
 
+pub fn Topic.label(self) -> Str {
+  match self {
+    :word(label) | :grammar(label) => label
+  }
+}
+
 // A topic in a lesson. If it has no group, it's for everyone.
 pub data Entry { topic: Topic, group: Text?, line: Int }
 
