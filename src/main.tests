@@ -1,46 +1,99 @@
 // These tests run the real main on a simulated machine.
-import server/scenarios { CommandResult, run_command, write_file }
+import server/scenarios {
+  CommandResult, check_concurrent, read_file, run_command, set_disk_fault, write_file,
+}
 
-const small_outline = "\u{feff}title: T\r\ngroups: buyers\r\nlesson: One\r\nwords: ich\r\n"
+// These are saved as on Windows.
+const small_outline =
+  "\u{feff}title: T\r\ngroups: buyers\r\nlesson: One\r\nwords: ich\r\nlesson: Two\r\n"
 
+const small_words = "\u{feff}word,meaning\r\nich,I\r\n"
+const bank_header = "sentence,translation,grammar\r\n"
+
+// The folder `revised` has the same course, with a sentence more.
 fn with_course(scene: fn()) {
   scenarios.run(
     main,
     autostart: false,
     files: [
       ("course/outline.txt", small_outline),
-      ("course/words.csv", "\u{feff}word,meaning\r\nich,I\r\n"),
-      ("course/sentences.csv", "sentence,translation,grammar\r\nIch!,Me!,\r\n"),
+      ("course/words.csv", small_words),
+      ("course/sentences.csv", bank_header + "Ich!,Me!,\r\n"),
+      ("revised/outline.txt", small_outline),
+      ("revised/words.csv", small_words),
+      ("revised/sentences.csv", bank_header + "Ich!,Me!,\r\nIch?,Me?,\r\n"),
     ],
     scene,
   )
 }
 
-test "accepts a course that was saved on Windows" with scenarios {
-  with_course(() => { expect run_command("course") == CommandResult {} })
+fn output() -> List<Text?> {
+  [
+    read_file("out/buyers-workbook.html"),
+    read_file("out/buyers-key.html"),
+    read_file("out/requests.csv"),
+  ]
+}
+
+test "writes a workbook, a key and requests, and drops a request once it's met" with scenarios {
+  with_course(() => {
+    expect run_command("course out")
+      == CommandResult { stdout: "buyers: 2 questions, 1 of 1 review, 1 request\n" }
+    [some(book), some(key), some(wanted)] = output() else panic("a file is missing")
+    expect book.contains("Me!") and not book.contains("Ich!") and key.contains("Ich!")
+    expect wanted.contains("buyers,1,word,ich,I,practice,1")
+
+    expect run_command("revised out")
+      == CommandResult { stdout: "buyers: 3 questions, 1 of 1 review, 0 requests\n" }
+    expect read_file("out/requests.csv") is some(revised) and revised.lines().size == 1
+  })
 }
 
 test "a sentence that's left out is only a warning" with scenarios {
   with_course(() => {
-    write_file("course/sentences.csv", "sentence,translation,grammar\nIch!,,\n")
-    expect run_command("course")
-      == CommandResult { stderr: "warning: sentences.csv:2: left out: it has no translation\n" }
+    write_file("course/sentences.csv", bank_header + "Ich!,,\n")
+    expect run_command("course out") == CommandResult {
+      stdout: "buyers: 0 questions, 0 of 1 review, 2 requests\n",
+      stderr: "warning: sentences.csv:2: left out: it has no translation\n",
+    }
   })
 }
 
-test "a mistake in the course exits with 1" with scenarios {
+test "a mistake in the course exits with 1, and writes nothing" with scenarios {
   with_course(() => {
     write_file("course/outline.txt", small_outline + "title: U")
-    expect run_command("course")
-      == CommandResult { exit_code: 1, stderr: "error: outline.txt:5: `title` is given twice\n" }
+    expect run_command("course out")
+      == CommandResult { exit_code: 1, stderr: "error: outline.txt:6: `title` is given twice\n" }
+    expect output() == [none, none, none]
   })
 }
 
 test "a course that can't be read exits with 2" with scenarios {
   with_course(() => {
-    expect run_command("other") == CommandResult {
+    expect run_command("other out") == CommandResult {
       exit_code: 2,
       stderr: "workbooks: \"other/outline.txt\": no such file or folder\n",
     }
   })
+}
+
+test "a failing disk exits with 3, and leaves no file that contradicts another" with scenarios {
+  with_course(() => {
+    _ = run_command("revised out")
+    new_files = output()
+    _ = run_command("course out")
+    old_files = output()
+
+    set_disk_fault(:error_after(each(0..16)), optional: true)
+    exit_code = run_command("revised out").exit_code
+    set_disk_fault(:ok)
+    left = output()
+    expect exit_code == 3 or (exit_code == 0 and left == new_files)
+    edition = if left[0] == new_files[0] { new_files } else { old_files }
+    for at, file in left { expect file is none or file == edition[at] }
+  })
+}
+
+test "two runs at once act as if one ran after the other" with scenarios {
+  with_course(() => check_concurrent("course out", "revised out"))
 }

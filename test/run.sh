@@ -6,5 +6,6 @@ mkdir course
 printf 'title: T\ngroups: buyers\nlesson: One\n' > course/outline.txt
 echo word,meaning > course/words.csv
 echo sentence,translation,grammar > course/sentences.csv
-"$PROGRAM" course
+"$PROGRAM" course out
+test -s out/buyers-workbook.html
 "$PROGRAM" --help | grep -q usage
