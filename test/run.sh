@@ -1,11 +1,23 @@
 #!/bin/sh
-# Runs the built program, $PROGRAM, in an empty folder.
+# Builds the example course with the built program, $PROGRAM, in an empty folder.
 set -eu
+example=$(dirname "$0")/../example
 
-mkdir course
-printf 'title: T\ngroups: buyers\nlesson: One\n' > course/outline.txt
-echo word,meaning > course/words.csv
-echo sentence,translation,grammar > course/sentences.csv
-"$PROGRAM" course out
-test -s out/buyers-workbook.html
+"$PROGRAM" "$example" out > summary 2> warnings
+diff /dev/null warnings
+diff - summary <<END
+engineers: 49 questions, 59 of 59 reviews, 2 requests
+buyers: 51 questions, 59 of 59 reviews, 2 requests
+receptionists: 48 questions, 59 of 59 reviews, 3 requests
+END
+
+# Each group gets its own vocabulary.
+grep -q Ersatzteil out/engineers-key.html
+test "$(grep -c Ersatzteil out/buyers-key.html)" = 0
+grep -q '^receptionists,5,word,warten,to wait,practice,1,Bitte warten Sie hier!' out/requests.csv
+
+# A rebuild changes nothing.
+"$PROGRAM" "$example" again > /dev/null
+diff -r out again
+
 "$PROGRAM" --help | grep -q usage
