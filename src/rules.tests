@@ -1,0 +1,171 @@
+// Makes up courses, and checks the rules in NOTES.md on the finished pages and requests. The checks
+// work from the made-up course and the spec's words, and share no code with the program.
+import random { Rng }
+import ./course { Files }
+import ./pages
+import ./requests
+import ./workbook
+
+// Some are inside others, or inside a heading, so that gaps are easily given away.
+const words: List<Text> = ["rad", "fahrrad", "gap", "bus", "zug", "anzug", "boot", "weg", "ill"]
+const grammar: List<Text> = ["past", "plural"]
+const groups: List<Text> = ["a", "b"]
+const lesson_count = 9
+
+data Teaching { topic: Text, lesson: Int, group: Text? }
+data Entry { words: List<Text>, grammar: List<Text>, translation: Text }
+data Model { teachings: List<Teaching>, bank: List<Entry>, wanted: Int, explained: Int }
+
+fn pick(edit rng: Rng, choices: [Text]) -> Text { choices[rng.below(choices.size)] }
+
+fn make_up(edit rng: Rng) -> Model {
+  var teachings = List<Teaching>(), bank = List<Entry>()
+  for topic in words + words + grammar {
+    is_for_all = grammar.has(topic) or rng.chance(0.3)
+    group = if is_for_all { none } else { some(pick(edit rng, groups)) }
+    teachings.push(Teaching { topic, lesson: rng.below(rng.below(lesson_count) + 1), group })
+  }
+
+  for number in 0..rng.below(40) {
+    entry = Entry {
+      words: List.filled_by(1 + rng.below(4), _ => pick(edit rng, words)),
+      grammar: grammar.filter(_ => rng.chance(0.2)),
+      translation: "#{number}#{if rng.chance(0.3) { pick(edit rng, words).upper_ascii() } else { "" }}",
+    }
+
+    if not bank.any(other => other.words == entry.words) { bank.push(entry) }
+  }
+
+  Model { teachings, bank, wanted: 1 + rng.below(5), explained: rng.below(3) }
+}
+
+fn Entry.text(self) -> Text { "{@words.join(" ")}." }
+fn Entry.has(self, topic: Text) -> Bool { @words.has(topic) or @grammar.has(topic) }
+
+fn Model.files(self) -> Files {
+  var outline = "title: T\ngroups: a, b\nsentences per new topic: {@wanted}\n"
+  outline.add("explained words per sentence: {@explained}\n")
+  for lesson in 0..lesson_count {
+    outline.add("lesson: L\n")
+    for taught in @teachings.filter(teaching => teaching.lesson == lesson) {
+      kind = if words.has(taught.topic) { "words" } else { "grammar" }
+      outline.add("{kind}{taught.group.map(group => " for {group}") else ""}: {taught.topic}\n")
+    }
+  }
+
+  rows = @bank.map(entry => "{entry.text()};{entry.translation};{entry.grammar.join(",")}\n")
+  Files {
+    outline,
+    words: "word;meaning\n" + words.map(word => "{word};{meaning(word)}\n").join(""),
+    sentences: "sentence;translation;grammar\n" + rows.join(""),
+  }
+}
+
+fn meaning(word: Text) -> Text {
+  if word == "zug" { "not a Bus" } else { "means {word.size}" }
+}
+
+// How many lessons ago the group was first taught the topic, or none if it hasn't been.
+fn Model.age(self, topic: Text, group: Text, lesson: Int) -> Int? {
+  @teachings
+    .filter(it => it.topic == topic and (it.group else group) == group and it.lesson <= lesson)
+    .map(it => lesson - it.lesson)
+    .max()
+}
+
+fn Model.untaught(self, topics: [Text], group: Text, lesson: Int) -> Set<Text> {
+  Set.of(topics.filter(topic => @age(topic, group, lesson) is none))
+}
+
+fn Model.would_do(self, entry: Entry, group: Text, lesson: Int) -> Bool {
+  @untaught(entry.grammar, group, lesson).is_empty()
+    and @untaught(entry.words, group, lesson).size <= @explained
+}
+
+// The parts of the HTML that are between `open` and the next `close`.
+fn parts(html: Str, open: Str, close: Str) -> List<Text> {
+  html.split_text(open).map(part => copy part.cut_text(close).0)[1..]
+}
+
+fn visible(html: Str) -> Text { parts(">{html}", ">", "<").join("") }
+
+// Returns the sentences that an exercise asks about.
+fn Model.check_exercise(self, page: Str, key: Str, group: Text, lesson: Int) -> List<Entry> {
+  questions = parts(page, "<li>", "</li>")
+  answers = parts(key, "dir='auto'>", "</li>")
+  expect questions.size == answers.size and not questions.is_empty()
+  var asked = List<Entry>()
+  for at, question in questions {
+    entry = @bank.first_where(it => question.contains(">{it.translation}<")) else panic("no cue")
+    expect visible(answers[at]) == entry.text()
+
+    expect @would_do(entry, group, lesson)
+    explained = parts(question, "<p class='gloss'>", "</p>").map(gloss => visible(gloss))
+    expect Set.of(explained)
+      == Set.of(@untaught(entry.words, group, lesson).map(word => "{word} = {meaning(word)}"))
+
+    if page.contains("Fill the gaps") {
+      [answer] = parts(answers[at], "<b>", "</b>") else panic("a gap has one answer")
+      expect not visible(page).lower_ascii().contains(answer)
+      expect visible(question.replace("<span class='gap'>", answer)).starts_with(entry.text())
+    } else if page.contains("Put the words in order") {
+      tiles = parts(question, "<span class='tile'>", "</span>")
+      expect tiles.sorted() == entry.words.sorted() and tiles != entry.words
+    }
+
+    asked.push(entry)
+  }
+
+  asked
+}
+
+// Returns the start of each request that the lesson should have.
+fn Model.check_lesson(self, page: Str, key: Str, group: Text, lesson: Int) -> List<Text> {
+  exercises = parts(page, "<section class='exercise'>", "</section>")
+  keys = parts(key, "<section class='exercise'>", "</section>")
+  expect exercises.map(it => parts(it, "<h3>", "</h3>"))
+    == keys.map(it => parts(it, "<h3>", "</h3>"))
+  var asked = List<Entry>(), expected = List<Text>()
+  for at, exercise in exercises {
+    asked.append(@check_exercise(exercise, keys[at], group, lesson))
+  }
+
+  expect Set.of(asked.map(entry => entry.text())).size == asked.size
+
+  for topic in words + grammar {
+    (purpose, wanted) = match @age(topic, group, lesson) {
+      some(0) => ("practice", @wanted)
+      some(1 | 3 | 7) => ("review", 1)
+      else => continue
+    }
+
+    found = asked.count(entry => entry.has(topic))
+    if found >= wanted { continue }
+    expect found == @bank.count(entry => entry.has(topic) and @would_do(entry, group, lesson))
+    about = if words.has(topic) { "word,{topic},{meaning(topic)}" } else { "grammar,{topic}," }
+    expected.push("{group},{lesson + 1},{about},{purpose},{wanted - found}")
+  }
+
+  expected
+}
+
+test "the pages and the requests keep every rule" (seed: u32) {
+  set_time_limit(120s)
+  var rng = random.new(seed), expected = List<Text>()
+  model = make_up(edit rng)
+  material = course.read(model.files())
+  books = groups.map(group => workbook.plan(material, group))
+  for at, group in groups {
+    rendered = pages.render(material, books[at])
+    lessons = parts(rendered.workbook, "<section class='lesson'>", "</main>")
+    keys = parts(rendered.key, "<section class='lesson'>", "</main>")
+    expect lessons.size == lesson_count and keys.size == lesson_count
+    for lesson in 0..lesson_count {
+      expected.append(model.check_lesson(lessons[lesson], keys[lesson], group, lesson))
+    }
+  }
+
+  rows =
+    requests.render(material, books).lines()[1..].map(row => row.split(',').list()[..7].join(","))
+  expect rows.sorted() == expected.sorted()
+}
