@@ -35,18 +35,19 @@ pub fn needs_at(level: Level, sentences_per_new_topic: Int) -> List<Need> {
 // Returns the ids of sentences that meet each need as far as the bank can. `times_used` counts each
 // sentence's earlier appearances in this workbook.
 pub fn select(bank: Bank, level: Level, needs: [Need], times_used: [Int]) -> List<Size> {
-  var chosen = List<Size>()
+  var chosen = List<Size>(), unmet = Map.of(needs, need => (need.topic, need.sentences))
 
   // Rare topics go first, since their sentences bring the common words along.
   for need in needs.sorted_by(each_need => bank.ids_with(each_need.topic).size) {
     while not is_met(need, bank, chosen) {
-      unmet =
-        Set.of(needs.filter(other => not is_met(other, bank, chosen)).map(other => other.topic))
       best = bank.ids_with(need.topic)
           .filter(id => not chosen.has(id) and level.allows(bank.sentences[id]))
           .min_by(id => rank(bank.sentences[id], level, times_used[id], unmet))
         else break
       chosen.push(best)
+      for topic in bank.sentences[best].topics {
+        if edit unmet.get(topic) is some(count) { count -= 1 }
+      }
     }
   }
 
@@ -58,6 +59,12 @@ fn is_met(need: Need, bank: Bank, chosen: [Size]) -> Bool {
 }
 
 // Lower is better: the fewest words to explain, then the least seen, then the most needs met.
-fn rank(sentence: Sentence, level: Level, times_used: Int, unmet: Set<Topic>) -> (Int, Int, Int) {
-  (level.untaught(sentence).size, times_used, -sentence.topics.count(topic => unmet.has(topic)))
+fn rank(
+  sentence: Sentence,
+  level: Level,
+  times_used: Int,
+  unmet: Map<Topic, Int>,
+) -> (Int, Int, Int) {
+  needs_met = sentence.topics.count(topic => unmet.get(topic) is some(count) and count > 0)
+  (level.untaught(sentence).size, times_used, -needs_met)
 }
