@@ -1,6 +1,7 @@
 // A run of questions under one heading, none of which gives away a gap's answer.
 import text_search
 import unicode
+import ./input
 import ./question { Question }
 import ./tagging
 
@@ -68,11 +69,14 @@ fn gives_away(text: Str, question: Question) -> Bool {
 // Part of a longer word counts, as "Maschine" can be copied from "Kaffeemaschinen".
 fn is_printed_in(answer: Str, text: Str) -> Bool { fold(text).contains(fold(answer)) }
 
-// Drops the differences that wouldn't stop a learner from copying: case, accents and punctuation.
+// Drops the differences that wouldn't stop a learner from copying: case, accents, vowel points,
+// invisible characters such as a soft hyphen, and punctuation.
 fn fold(text: Str) -> Text {
-  plain = text_search.fold(unicode.fold_full(text))
-  unicode
-    .split_where(plain, c => c.is_space() or unicode.is_punctuation_or_symbol(c))
-    .filter(word => not word.is_empty())
-    .join(" ")
+  var folded = ""
+  for c in text_search.fold(unicode.fold_full(unicode.nfkd(text))).chars {
+    if unicode.is_default_ignorable(c) or unicode.category(c) == :nonspacing_mark { continue }
+    folded.push_char(if unicode.is_punctuation_or_symbol(c) { ' ' } else { c })
+  }
+
+  input.tidy(folded)
 }

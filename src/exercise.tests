@@ -14,6 +14,9 @@ test is_printed_in {
   "Straße", "STRASSE"               => true
   "geht’s gut", "Wie geht's, gut?"  => true
   "工程师", "我是工程师。"          => true
+  "Maschine", "Ma\u{ad}schine"      => true
+  "Motor", "Ｍｏｔｏｒ"             => true
+  "كَتَبَ", "كتب"                      => true
   "Maschine", "the machine"         => false
 }
 
