@@ -18,7 +18,7 @@ pub fn render(course: Course, book: Workbook) -> Pages {
   var lessons = List<Html>(), answers = List<Html>()
   for at, chapter in book.chapters {
     heading: Html = "<h2>Lesson {at + 1}: {chapter.title}</h2>\n"
-    exercises = chapter.exercises.map(each_exercise => exercise_html(each_exercise, language))
+    exercises = exercises_html(chapter, language)
     lessons.push(
       "<section class='lesson'>{heading}{new_topics(course, chapter)}{exercises}</section>\n"
     )
@@ -70,6 +70,11 @@ fn topic_list(heading: Str, items: [Html]) -> Html {
 
 fn definition(word: Str, meaning: Str, language: Str) -> Html {
   "<b lang='{language}' dir='auto'>{word}</b> = <bdi>{meaning}</bdi>"
+}
+
+fn exercises_html(chapter: Chapter, language: Str) -> Html {
+  if chapter.exercises.is_empty() { return "<h3>This lesson has no exercises.</h3>\n" }
+  Html.join(chapter.exercises.map(exercise => exercise_html(exercise, language)))
 }
 
 fn exercise_html(exercise: Exercise, language: Str) -> Html {

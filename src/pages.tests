@@ -27,6 +27,11 @@ test "a lesson starts with what it teaches" {
   expect page.count("New words") == 1
 }
 
+test "a lesson with no exercises says so" {
+  expect pages_for([]).workbook.count("This lesson has no exercises.") == 2
+  expect not pages_for(["Motor!|Engine!|"]).workbook.contains("no exercises")
+}
+
 test "the key says where each review is, or that it's missing" {
   key = pages_for(["Motor!|Engine!|"]).key
   expect key.contains("<li><bdi>Motor</bdi>: 2.1 no. 1</li>")
