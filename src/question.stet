@@ -10,7 +10,18 @@ pub data Gloss { word: Text, meaning: Text }
 // A sentence with its explanations, which go wherever it does.
 pub data Card { sentence: Sentence, glosses: List<Gloss> }
 
+pub spec fn Card.explains(self, word: Text, course: Course) -> Bool {
+  any gloss in @glosses {
+    gloss.word == word and course.meanings.get(word) == gloss.meaning
+  }
+}
+
 pub fn card_for(sentence: Sentence, level: Level, course: Course) -> Card {
+  claim result.sentence == sentence
+  claim every topic in sentence.topics {
+    if topic is :word(word) { level.knows(topic) or result.explains(word, course) }
+  }
+
   var glosses = List<Gloss>()
   for topic in sentence.topics {
     if topic is :word(word) and not level.knows(topic) {
@@ -60,6 +71,8 @@ pub fn ordering(card: Card, edit rng: Rng) -> Question? {
 }
 
 fn jumble(in_order: [Text], edit rng: Rng) -> List<Text>? {
+  claim if result is some(tiles) { is_permutation(tiles, in_order) and tiles != in_order }
+
   var tiles = copy in_order
   rng.shuffle(edit tiles)
   if tiles == in_order {

@@ -35,13 +35,23 @@ pub fn needs_at(level: Level, sentences_per_new_topic: Int) -> List<Need> {
 // Returns the ids of sentences that meet each need as far as the bank can. `times_used` counts each
 // sentence's earlier appearances in this workbook.
 pub fn select(bank: Bank, level: Level, needs: [Need], times_used: [Int]) -> List<Size> {
+  claim every id in result {
+    id < bank.sentences.size and level.allows(bank.sentences[id])
+  }
+
+  claim every need in needs { is_settled(need, bank, level, result) }
+
   var chosen = List<Size>(), unmet = Map.of(needs, need => (need.topic, need.sentences))
 
   // Rare topics go first, since their sentences bring the common words along.
-  for need in needs.sorted_by(each_need => bank.ids_with(each_need.topic).size) {
+  rarest_first = needs.sorted_by(need => bank.ids_with(need.topic).size)
+  for at, need in rarest_first {
+    invariant every done in rarest_first[..at] { is_settled(done, bank, level, chosen) }
+
     while not is_met(need, bank, chosen) {
-      best = bank.ids_with(need.topic)
-          .filter(id => not chosen.has(id) and level.allows(bank.sentences[id]))
+      invariant every done in rarest_first[..at] { is_settled(done, bank, level, chosen) }
+
+      best = candidates(need.topic, bank, level, chosen)
           .min_by(id => rank(bank.sentences[id], level, times_used[id], unmet))
         else break
       chosen.push(best)
@@ -52,6 +62,30 @@ pub fn select(bank: Bank, level: Level, needs: [Need], times_used: [Int]) -> Lis
   }
 
   chosen
+}
+
+fn candidates(topic: Topic, bank: Bank, level: Level, chosen: [Size]) -> List<Size> {
+  claim every id in result {
+    id < bank.sentences.size and level.allows(bank.sentences[id])
+  }
+
+  claim if result.is_empty() { has_all_on(topic, bank, level, chosen) }
+
+  bank.ids_with(topic).filter(id => not chosen.has(id) and level.allows(bank.sentences[id]))
+}
+
+// A need is met, or else the bank has nothing more for it.
+pub spec fn is_settled(need: Need, bank: Bank, level: Level, chosen: [Size]) -> Bool {
+  chosen.count(id => id < bank.sentences.size and bank.sentences[id].topics.has(need.topic))
+      >= need.sentences
+    or has_all_on(need.topic, bank, level, chosen)
+}
+
+// Whether every sentence on the topic that the group can read has been chosen.
+pub spec fn has_all_on(topic: Topic, bank: Bank, level: Level, chosen: [Size]) -> Bool {
+  every id in 0..bank.sentences.size {
+    if bank.sentences[id].topics.has(topic) and level.allows(bank.sentences[id]) { chosen.has(id) }
+  }
 }
 
 fn is_met(need: Need, bank: Bank, chosen: [Size]) -> Bool {
