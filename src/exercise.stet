@@ -2,7 +2,8 @@
 import text_search
 import unicode
 import ./input
-import ./question { Question }
+import ./outline { Topic }
+import ./question { Card, Question }
 import ./tagging
 
 pub table Kind | instruction: Str {
@@ -45,6 +46,18 @@ pub fn Exercise.add(edit self, question: Question) -> Bool {
 
   @questions.push(question)
   true
+}
+
+pub spec fn is_asked(card: Card, exercises: [Exercise]) -> Bool {
+  any exercise in exercises {
+    any asked in exercise.questions { asked.card == card }
+  }
+}
+
+pub spec fn questions_on(topic: Topic, exercises: [Exercise]) -> Int {
+  exercises.sum(
+    exercise => exercise.questions.count(asked => asked.card.sentence.topics.has(topic))
+  )
 }
 
 // All the text that a workbook shows for a question, apart from its number. Whatever is added to a

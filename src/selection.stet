@@ -25,6 +25,12 @@ pub type Purpose = practice | review
 pub data Need { topic: Topic, purpose: Purpose, sentences: Int }
 
 pub fn needs_at(level: Level, sentences_per_new_topic: Int) -> List<Need> {
+  claim every topic, first in level.syllabus.first_lesson {
+    if syllabus.is_review_due(level.lesson - first) {
+      result.has(Need { topic, purpose: :review, sentences: 1 })
+    }
+  }
+
   new = level.syllabus.new_in(level.lesson)
     .map(topic => Need { topic, purpose: :practice, sentences: sentences_per_new_topic })
   due = level.syllabus.due_in(level.lesson)

@@ -1,9 +1,9 @@
 // Plans one group's workbook, a chapter for each lesson.
 import ./arrangement
 import ./course { Course }
-import ./exercise { Exercise }
+import ./exercise { Exercise, is_asked, questions_on }
 import ./outline { Topic }
-import ./question
+import ./question { Card }
 import ./selection { Level, Need }
 import ./syllabus { Syllabus }
 
@@ -20,6 +20,20 @@ pub data Chapter {
 pub data Workbook { group: Text, syllabus: Syllabus, chapters: List<Chapter> }
 
 pub fn plan(course: Course, group: Str) -> Workbook {
+  claim identical(result.syllabus, Syllabus.new(course.outline.lessons, group))
+  claim result.chapters.size == course.outline.lessons.size
+  claim every lesson, chapter in result.chapters {
+    uses_only_what_is_known(chapter, course, result.syllabus, lesson)
+  }
+
+  claim every lesson, chapter in result.chapters {
+    accounts_for_reviews(chapter, result.syllabus, lesson)
+  }
+
+  claim every lesson, chapter in result.chapters {
+    asks_only_for_what_is_lacking(chapter, course, level_at(course, result.syllabus, lesson))
+  }
+
   syllabus = Syllabus.new(course.outline.lessons, group)
   var chapters = List<Chapter>(), times_used = List.filled(course.bank.sentences.size, 0)
   for lesson in 0..course.outline.lessons.size {
@@ -29,22 +43,91 @@ pub fn plan(course: Course, group: Str) -> Workbook {
   Workbook { group, syllabus, chapters }
 }
 
+spec fn uses_only_what_is_known(
+  chapter: Chapter,
+  course: Course,
+  taught: Syllabus,
+  lesson: Size,
+) -> Bool {
+  every card: Card {
+    if is_asked(card, chapter.exercises) {
+      every topic in card.sentence.topics {
+        taught.knows(topic, lesson) or (topic is :word(word) and card.explains(word, course))
+      }
+    }
+  }
+}
+
+spec fn accounts_for_reviews(chapter: Chapter, taught: Syllabus, lesson: Size) -> Bool {
+  every topic, first in taught.first_lesson {
+    if syllabus.is_review_due(lesson - first) {
+      questions_on(topic, chapter.exercises) > 0 or any shortfall in chapter.missing {
+        shortfall.need.topic == topic and shortfall.need.purpose == :review
+      }
+    }
+  }
+}
+
+spec fn asks_only_for_what_is_lacking(chapter: Chapter, course: Course, level: Level) -> Bool {
+  every shortfall in chapter.missing {
+    every sentence in course.bank.sentences {
+      if sentence.topics.has(shortfall.need.topic) and level.allows(sentence) {
+        any card: Card {
+          card.sentence == sentence and is_asked(card, chapter.exercises)
+        }
+      }
+    }
+  }
+}
+
 pub fn level_at(course: Course, syllabus: Syllabus, lesson: Size) -> Level {
   Level { syllabus, lesson, explained_per_sentence: course.outline.explained_per_sentence }
 }
 
 fn plan_chapter(course: Course, level: Level, edit times_used: List<Int>) -> Chapter {
+  claim uses_only_what_is_known(result, course, level.syllabus, level.lesson)
+  claim accounts_for_reviews(result, level.syllabus, level.lesson)
+  claim asks_only_for_what_is_lacking(result, course, level)
+
   needs = selection.needs_at(level, course.outline.sentences_per_new_topic)
   chosen = selection.select(course.bank, level, needs, times_used)
   for id in chosen { times_used[id] += 1 }
   cards = chosen.map(id => question.card_for(course.bank.sentences[id], level, course))
   exercises = arrangement.arrange(cards, level.lesson + 1, needs)
   missing = shortfalls(needs, exercises)
+  prove every id in chosen {
+    any card: Card {
+      card.sentence == course.bank.sentences[id] and is_asked(card, exercises)
+    }
+  }
+
+  prove every topic: Topic {
+    questions_on(topic, exercises) == chosen.count(
+      id => id < course.bank.sentences.size and course.bank.sentences[id].topics.has(topic)
+    )
+  }
+
+  prove every shortfall in missing {
+    selection.has_all_on(shortfall.need.topic, course.bank, level, chosen)
+  }
+
   Chapter { title: course.outline.lessons[level.lesson].title, needs, exercises, missing }
 }
 
 // This looks at the finished exercises, so it doesn't matter how their sentences were chosen.
 fn shortfalls(needs: [Need], exercises: [Exercise]) -> List<Shortfall> {
+  claim every need in needs {
+    questions_on(need.topic, exercises) >= need.sentences
+      or any shortfall in result { shortfall.need == need }
+  }
+
+  claim every shortfall in result {
+    needs.has(shortfall.need)
+      and shortfall.sentences > 0
+      and shortfall.sentences
+        == shortfall.need.sentences - questions_on(shortfall.need.topic, exercises)
+  }
+
   var missing = List<Shortfall>()
   for need in needs {
     found = count_questions(exercises, need.topic)
@@ -57,6 +140,8 @@ fn shortfalls(needs: [Need], exercises: [Exercise]) -> List<Shortfall> {
 }
 
 fn count_questions(exercises: [Exercise], topic: Topic) -> Int {
+  claim result == questions_on(topic, exercises)
+
   exercises.sum(
     exercise => exercise.questions.count(asked => asked.card.sentence.topics.has(topic))
   )
