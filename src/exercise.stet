@@ -75,12 +75,16 @@ fn printed(question: Question) -> Text {
 
 // An answer without letters always counts as given away, since it could be a question's number.
 fn gives_away(text: Str, question: Question) -> Bool {
+  claim if question.task is :gap(_, hidden, _) and text.contains(hidden) { result }
+
   :gap(_, answer, _) = question.task else return false
   not tagging.has_letter(answer) or is_printed_in(answer, text)
 }
 
 // Part of a longer word counts, as "Maschine" can be copied from "Kaffeemaschinen".
-fn is_printed_in(answer: Str, text: Str) -> Bool { fold(text).contains(fold(answer)) }
+fn is_printed_in(answer: Str, text: Str) -> Bool {
+  text.contains(answer) or fold(text).contains(fold(answer))
+}
 
 // Drops the differences that wouldn't stop a learner from copying: case, accents, vowel points,
 // invisible characters such as a soft hyphen, and punctuation.

@@ -15,6 +15,13 @@ pub fn Level.untaught(self, sentence: Sentence) -> List<Topic> {
 
 // A few untaught words can be explained on the page, but grammar can't.
 pub fn Level.allows(self, sentence: Sentence) -> Bool {
+  claim result
+    == (sentence.topics.count(topic => not @syllabus.knows(topic, @lesson))
+        <= @explained_per_sentence
+      and every topic in sentence.topics {
+        if topic is :grammar(_) { @syllabus.knows(topic, @lesson) }
+      })
+
   untaught = @untaught(sentence)
   untaught.size <= @explained_per_sentence and untaught.all(topic => topic is :word(_))
 }

@@ -22,6 +22,15 @@ pub fn Syllabus.new(lessons: [Lesson], group: Str) -> Syllabus {
     }
   }
 
+  // Nothing counts as known before a lesson has taught it to this group.
+  claim every lesson: Size {
+    every topic: Topic {
+      if result.knows(topic, lesson) {
+        any at in 0..lessons.size { at <= lesson and teaches(lessons[at], group, topic) }
+      }
+    }
+  }
+
   var syllabus = Syllabus { first_lesson: Map() }
   for at, lesson in lessons {
     invariant every earlier in 0..at {
