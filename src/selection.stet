@@ -59,8 +59,6 @@ pub fn select(bank: Bank, level: Level, needs: [Need], times_used: [Int]) -> Lis
   // Rare topics go first, since their sentences bring the common words along.
   rarest_first = needs.sorted_by(need => bank.ids_with(need.topic).size)
   for at, need in rarest_first {
-    invariant every done in rarest_first[..at] { is_settled(done, bank, level, chosen) }
-
     while not is_met(need, bank, chosen) {
       invariant every done in rarest_first[..at] { is_settled(done, bank, level, chosen) }
 

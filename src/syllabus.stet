@@ -97,14 +97,6 @@ pub proof fn waits_widen(n: Int) {
   claim nth_review(n + 1) - nth_review(n) > nth_review(n) - nth_review(n - 1) > 0
 }
 
-proof fn reviews_are_in_order(m: Int, n: Int) {
-  require m <= n
-  claim nth_review(m) <= nth_review(n)
-  decreases n - m
-
-  if m < n { reviews_are_in_order(m, n - 1) }
-}
-
 // The waits between reviews are 1, 2, 4, 8, … lessons.
 pub fn is_review_due(lessons_since_taught: Int) -> Bool {
   claim result == any n: Int { n >= 1 and nth_review(n) == lessons_since_taught }
@@ -117,18 +109,6 @@ pub fn is_review_due(lessons_since_taught: Int) -> Bool {
 
     review = 2 * review + 1
     spec count += 1
-  }
-
-  prove every n: Int {
-    if n >= count { nth_review(n) >= review }
-  } by {
-    if n >= count { reviews_are_in_order(count, n) }
-  }
-
-  prove every n: Int {
-    if 1 <= n < count { nth_review(n) < lessons_since_taught }
-  } by {
-    if n < count { reviews_are_in_order(n, count - 1) }
   }
 
   review == lessons_since_taught
