@@ -17,7 +17,8 @@ pub fn render(course: Course, book: Workbook) -> Pages {
   language = course.outline.language
   var lessons = List<Html>(), answers = List<Html>()
   for at, chapter in book.chapters {
-    heading: Html = "<h2>Lesson {at + 1}: {chapter.title}</h2>\n"
+    title = if chapter.title.is_empty() { "" } else { ": {chapter.title}" }
+    heading: Html = "<h2>Lesson {at + 1}{title}</h2>\n"
     exercises = exercises_html(chapter, language)
     lessons.push(
       "<section class='lesson'>{heading}{new_topics(course, chapter)}{exercises}</section>\n"

@@ -27,6 +27,11 @@ test "a lesson starts with what it teaches" {
   expect page.count("New words") == 1
 }
 
+test "a lesson needs no title" {
+  course = samples.course_of("lesson:", [])
+  expect render(course, workbook.plan(course, "buyers")).key.contains("<h2>Lesson 1</h2>")
+}
+
 test "a lesson with no exercises says so" {
   expect pages_for([]).workbook.count("This lesson has no exercises.") == 2
   expect not pages_for(["Motor!|Engine!|"]).workbook.contains("no exercises")
