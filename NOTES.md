@@ -16,3 +16,19 @@ The spec is a brief, so these were decided here. The owner may want another answ
 4. What I've learned keeps coming back, and each wait is longer than the last.
 5. My tutor is only asked for a sentence when the bank has none left that would do.
 6. The key has the right answer to each of my questions, and words that I have to put in order aren't in order already.
+
+## Other rules that a user would notice
+- Headings and instructions are in English, whatever language the translations are in.
+- A lesson's exercises may use what that lesson teaches.
+- If a group is given a topic in two lessons, the first teaches it, and the second listing is ignored.
+- Capitals tell words apart, as with "Sie" and "sie". A sentence's first word may match either way, and needs a tag if both are listed.
+- A name that's also in words.csv counts as a word, and has to be taught or explained.
+- A review takes one sentence, which may serve several topics. A lesson has no limit on its length.
+- Sentences with fewer words to explain are chosen first, then those that the group has seen least, then those that meet the most needs.
+- A sentence appears at most once in a lesson, but may come back in a later one. A repeat in the bank is left out with a warning.
+- About a third of a lesson's sentences go to each kind of exercise. Translation is into the language that's being learned.
+- A gap asks for a new or due word, in a sentence of two words or more. An ordering needs three, and drops the punctuation and the starting capital.
+- The key gives only the bank's sentence, though other orders and translations may be right.
+- The same course always gives the same files. A change to the bank may change any lesson, and the edition code then changes too.
+- A run replaces its own files in the output folder, and leaves others alone, including those of a group that has been dropped.
+- A mistake in the course writes nothing. A run that's cut short may leave a workbook with no key, but never with another edition's.
