@@ -2,6 +2,8 @@
 import server/scenarios {
   CommandResult, check_concurrent, read_file, run_command, set_disk_fault, write_file,
 }
+import ./pages { Pages }
+import ./rules
 
 // These are saved as on Windows.
 const small_outline =
@@ -46,6 +48,27 @@ test "writes a workbook, a key and requests, and drops a request once it's met" 
     expect run_command("revised out")
       == CommandResult { stdout: "buyers: 3 questions, 1 of 1 review, 0 requests\n" }
     expect read_file("out/requests.csv") is some(revised) and revised.lines().size == 1
+  })
+}
+
+fn saved(name: Str) -> Text { read_file("out/{name}") else panic("{name} wasn't saved") }
+
+test "each group's saved files keep every rule" (seed: u32) with scenarios {
+  set_time_limit(120s)
+  model = rules.make_up(seed)
+  files = model.files()
+  with_course(() => {
+    write_file("course/outline.txt", files.outline)
+    write_file("course/words.csv", files.words)
+    write_file("course/sentences.csv", files.sentences)
+    expect run_command("course out").exit_code == 0
+
+    books = rules.groups.map(group => Pages {
+      workbook: saved("{group}-workbook.html"),
+      key: saved("{group}-key.html"),
+    })
+
+    model.check(books, saved("requests.csv"))
   })
 }
 

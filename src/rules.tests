@@ -2,24 +2,24 @@
 // work from the made-up course and the spec's words, and share no code with the program.
 import random { Rng }
 import ./course { Files }
-import ./pages
+import ./pages { Pages }
 import ./requests
 import ./workbook
 
 // Some are inside others, or inside a heading, so that gaps are easily given away.
 const words: List<Text> = ["rad", "fahrrad", "gap", "bus", "zug", "anzug", "boot", "weg", "ill"]
 const grammar: List<Text> = ["past", "plural"]
-const groups: List<Text> = ["a", "b"]
+pub const groups: List<Text> = ["a", "b"]
 const lesson_count = 9
 
 data Teaching { topic: Text, lesson: Int, group: Text? }
 data Entry { words: List<Text>, grammar: List<Text>, translation: Text }
-data Model { teachings: List<Teaching>, bank: List<Entry>, wanted: Int, explained: Int }
+pub type Model { teachings: List<Teaching>, bank: List<Entry>, wanted: Int, explained: Int }
 
 fn pick(edit rng: Rng, choices: [Text]) -> Text { choices[rng.below(choices.size)] }
 
-fn make_up(edit rng: Rng) -> Model {
-  var teachings = List<Teaching>(), bank = List<Entry>()
+pub fn make_up(seed: u32) -> Model {
+  var rng = random.new(seed), teachings = List<Teaching>(), bank = List<Entry>()
   for topic in words + words + grammar {
     is_for_all = grammar.has(topic) or rng.chance(0.3)
     group = if is_for_all { none } else { some(pick(edit rng, groups)) }
@@ -42,7 +42,7 @@ fn make_up(edit rng: Rng) -> Model {
 fn Entry.text(self) -> Text { "{@words.join(" ")}." }
 fn Entry.has(self, topic: Text) -> Bool { @words.has(topic) or @grammar.has(topic) }
 
-fn Model.files(self) -> Files {
+pub fn Model.files(self) -> Files {
   var outline = "title: T\ngroups: a, b\nsentences per new topic: {@wanted}\n"
   outline.add("explained words per sentence: {@explained}\n")
   for lesson in 0..lesson_count {
@@ -149,23 +149,35 @@ fn Model.check_lesson(self, page: Str, key: Str, group: Text, lesson: Int) -> Li
   expected
 }
 
-test "the pages and the requests keep every rule" (seed: u32) {
-  set_time_limit(120s)
-  var rng = random.new(seed), expected = List<Text>()
-  model = make_up(edit rng)
-  material = course.read(model.files())
-  books = groups.map(group => workbook.plan(material, group))
-  for at, group in groups {
-    rendered = pages.render(material, books[at])
-    lessons = parts(rendered.workbook, "<section class='lesson'>", "</main>")
-    keys = parts(rendered.key, "<section class='lesson'>", "</main>")
-    expect lessons.size == lesson_count and keys.size == lesson_count
-    for lesson in 0..lesson_count {
-      expected.append(model.check_lesson(lessons[lesson], keys[lesson], group, lesson))
-    }
+// Returns the start of each request that the group should have.
+fn Model.check_book(self, book: Pages, group: Text) -> List<Text> {
+  [subtitle] = parts(book.workbook, "</h1><p>Workbook ", "</p>") else panic("no subtitle")
+  expect subtitle.starts_with("for {group}, edition ")
+  expect parts(book.key, "</h1><p>Key ", "</p>") == [subtitle]
+
+  lessons = parts(book.workbook, "<section class='lesson'>", "</main>")
+  keys = parts(book.key, "<section class='lesson'>", "</main>")
+  expect lessons.size == lesson_count and keys.size == lesson_count
+  var expected = List<Text>()
+  for lesson in 0..lesson_count {
+    expected.append(@check_lesson(lessons[lesson], keys[lesson], group, lesson))
   }
 
-  rows =
-    requests.render(material, books).lines()[1..].map(row => row.split(',').list()[..7].join(","))
+  expected
+}
+
+// `books` are in the order of `groups`.
+pub fn Model.check(self, books: [Pages], sheet: Str) {
+  var expected = List<Text>()
+  for at, group in groups { expected.append(@check_book(books[at], group)) }
+  rows = sheet.lines()[1..].map(row => row.split(',').list()[..7].join(","))
   expect rows.sorted() == expected.sorted()
+}
+
+test "the pages and the requests keep every rule" (seed: u32) {
+  set_time_limit(120s)
+  model = make_up(seed)
+  material = course.read(model.files())
+  books = groups.map(group => workbook.plan(material, group))
+  model.check(books.map(book => pages.render(material, book)), requests.render(material, books))
 }
