@@ -117,6 +117,39 @@ test "a failing disk exits with 3, and leaves no file that contradicts another" 
   })
 }
 
+fn both_groups_output() -> List<Text?> {
+  output() + [read_file("out/cooks-workbook.html"), read_file("out/cooks-key.html")]
+}
+
+test "a kill or a power cut leaves no file that contradicts another" with scenarios {
+  set_time_limit(120s)
+  with_course(() => {
+    for folder in ["course", "revised"] {
+      write_file("{folder}/outline.txt", small_outline.replace("buyers", "buyers, cooks"))
+    }
+
+    _ = run_command("revised out")
+    new_files = both_groups_output()
+    _ = run_command("course out")
+    old_files = both_groups_output()
+
+    exit_code = simulate(() => run_command("revised out").exit_code)
+    left = both_groups_output()
+    if exit_code == 0 { expect left == new_files }
+
+    // A key goes with its workbook, and the requests go with all the files.
+    for (book, key) in [(0, 1), (3, 4)] {
+      expect left[book] == new_files[book] or left[book] == old_files[book]
+      edition = if left[book] == new_files[book] { new_files } else { old_files }
+      expect left[key] is none or left[key] == edition[key]
+    }
+
+    expect left[2] is none or left == new_files or left == old_files
+
+    expect run_command("revised out").exit_code == 0 and both_groups_output() == new_files
+  })
+}
+
 test "two runs at once act as if one ran after the other" with scenarios {
   with_course(() => check_concurrent("course out", "revised out"))
 }
