@@ -10,7 +10,7 @@ import ./workbook
 const words: List<Text> = ["rad", "fahrrad", "gap", "bus", "zug", "anzug", "boot", "weg", "ill"]
 const grammar: List<Text> = ["past", "plural"]
 pub const groups: List<Text> = ["a", "b"]
-const lesson_count = 9
+const lesson_count = 17  // Enough for a fourth review.
 
 data Teaching { topic: Text, lesson: Int, group: Text? }
 data Entry { words: List<Text>, grammar: List<Text>, translation: Text }
@@ -20,9 +20,8 @@ fn pick(edit rng: Rng, choices: [Text]) -> Text { choices[rng.below(choices.size
 
 pub fn make_up(seed: u32) -> Model {
   var rng = random.new(seed), teachings = List<Teaching>(), bank = List<Entry>()
-  for topic in words + words + grammar {
-    is_for_all = grammar.has(topic) or rng.chance(0.3)
-    group = if is_for_all { none } else { some(pick(edit rng, groups)) }
+  for topic in words + grammar + words + grammar {
+    group = if rng.chance(0.3) { none } else { some(pick(edit rng, groups)) }
     teachings.push(Teaching { topic, lesson: rng.below(rng.below(lesson_count) + 1), group })
   }
 
@@ -46,7 +45,7 @@ pub fn Model.files(self) -> Files {
   var outline = "title: T\ngroups: a, b\nsentences per new topic: {@wanted}\n"
   outline.add("explained words per sentence: {@explained}\n")
   for lesson in 0..lesson_count {
-    outline.add("lesson: L\n")
+    outline.add("lesson: Part {lesson}\n")
     for taught in @teachings.filter(teaching => teaching.lesson == lesson) {
       kind = if words.has(taught.topic) { "words" } else { "grammar" }
       outline.add("{kind}{taught.group.map(group => " for {group}") else ""}: {taught.topic}\n")
@@ -73,6 +72,14 @@ fn Model.age(self, topic: Text, group: Text, lesson: Int) -> Int? {
     .max()
 }
 
+fn Model.new_in(self, group: Text, lesson: Int) -> List<Text> {
+  (words + grammar).filter(topic => @age(topic, group, lesson) == 0)
+}
+
+fn Model.due_in(self, group: Text, lesson: Int) -> List<Text> {
+  (words + grammar).filter(topic => @age(topic, group, lesson) is some(1 | 3 | 7 | 15))
+}
+
 fn Model.untaught(self, topics: [Text], group: Text, lesson: Int) -> Set<Text> {
   Set.of(topics.filter(topic => @age(topic, group, lesson) is none))
 }
@@ -89,17 +96,26 @@ fn parts(html: Str, open: Str, close: Str) -> List<Text> {
 
 fn visible(html: Str) -> Text { parts(">{html}", ">", "<").join("") }
 
+// The items of the list under a heading, in alphabetical order.
+fn listed(html: Str, heading: Str) -> List<Text> {
+  parts(html, "<h3>{heading}</h3>", "</ul>")
+    .flat_map(list => parts(list, "<li>", "</li>"))
+    .map(item => visible(item))
+    .sorted()
+}
+
 // Returns the sentences that an exercise asks about.
 fn Model.check_exercise(self, page: Str, key: Str, group: Text, lesson: Int) -> List<Entry> {
   questions = parts(page, "<li>", "</li>")
   answers = parts(key, "dir='auto'>", "</li>")
   expect questions.size == answers.size and not questions.is_empty()
+  needed = @new_in(group, lesson) + @due_in(group, lesson)
   var asked = List<Entry>()
   for at, question in questions {
     entry = @bank.first_where(it => question.contains(">{it.translation}<")) else panic("no cue")
     expect visible(answers[at]) == entry.text()
 
-    expect @would_do(entry, group, lesson)
+    expect @would_do(entry, group, lesson) and needed.any(topic => entry.has(topic))
     explained = parts(question, "<p class='gloss'>", "</p>").map(gloss => visible(gloss))
     expect Set.of(explained)
       == Set.of(@untaught(entry.words, group, lesson).map(word => "{word} = {meaning(word)}"))
@@ -108,9 +124,10 @@ fn Model.check_exercise(self, page: Str, key: Str, group: Text, lesson: Int) -> 
       [answer] = parts(answers[at], "<b>", "</b>") else panic("a gap has one answer")
       expect not visible(page).lower_ascii().contains(answer)
       expect visible(question.replace("<span class='gap'>", answer)).starts_with(entry.text())
+      expect needed.has(answer) and entry.words.size >= 2
     } else if page.contains("Put the words in order") {
       tiles = parts(question, "<span class='tile'>", "</span>")
-      expect tiles.sorted() == entry.words.sorted() and tiles != entry.words
+      expect tiles.sorted() == entry.words.sorted() and tiles != entry.words and tiles.size >= 3
     }
 
     asked.push(entry)
@@ -119,27 +136,53 @@ fn Model.check_exercise(self, page: Str, key: Str, group: Text, lesson: Int) -> 
   asked
 }
 
-// Returns the start of each request that the lesson should have.
-fn Model.check_lesson(self, page: Str, key: Str, group: Text, lesson: Int) -> List<Text> {
+// Returns the lesson's sentences by their places, such as "2.1 no. 3".
+fn Model.check_exercises(self, page: Str, key: Str, group: Text, lesson: Int) -> Map<Text, Entry> {
   exercises = parts(page, "<section class='exercise'>", "</section>")
   keys = parts(key, "<section class='exercise'>", "</section>")
   expect exercises.map(it => parts(it, "<h3>", "</h3>"))
     == keys.map(it => parts(it, "<h3>", "</h3>"))
-  var asked = List<Entry>(), expected = List<Text>()
+  var asked = Map<Text, Entry>()
   for at, exercise in exercises {
-    asked.append(@check_exercise(exercise, keys[at], group, lesson))
+    number = "{lesson + 1}.{at + 1}"
+    expect exercise.starts_with("<h3>{number} ")
+    for position, entry in @check_exercise(exercise, keys[at], group, lesson) {
+      expect not asked.values().has(entry)
+      asked["{number} no. {position + 1}"] = entry
+    }
   }
 
-  expect Set.of(asked.map(entry => entry.text())).size == asked.size
+  asked
+}
 
-  for topic in words + grammar {
-    (purpose, wanted) = match @age(topic, group, lesson) {
-      some(0) => ("practice", @wanted)
-      some(1 | 3 | 7) => ("review", 1)
-      else => continue
-    }
+// The key lists each review that's due, at a question that has it, or else as missing.
+fn check_reviews(key: Str, due: [Text], asked: Map<Text, Entry>) {
+  reviews = listed(key, "Reviews due")
+  expect reviews.size == due.size
+  for topic in due {
+    places = asked.keys().filter(place => asked[place].has(topic))
+    expect reviews.has("{topic}: {places.first() else "missing"}")
+  }
+}
 
-    found = asked.count(entry => entry.has(topic))
+// Returns the start of each request that the lesson should have.
+fn Model.check_lesson(self, page: Str, key: Str, group: Text, lesson: Int) -> List<Text> {
+  new = @new_in(group, lesson)
+  due = @due_in(group, lesson)
+  expect page.starts_with("<h2>Lesson {lesson + 1}: Part {lesson}</h2>")
+  expect key.starts_with("<h2>Lesson {lesson + 1}: Part {lesson}</h2>")
+  expect listed(page, "New words")
+    == new.filter(topic => words.has(topic)).map(word => "{word} = {meaning(word)}").sorted()
+  expect listed(page, "New grammar") == new.filter(topic => grammar.has(topic)).sorted()
+
+  asked = @check_exercises(page, key, group, lesson)
+  expect asked.size <= new.size * @wanted + due.size
+  check_reviews(key, due, asked)
+
+  var expected = List<Text>()
+  for topic in new + due {
+    (purpose, wanted) = if new.has(topic) { ("practice", @wanted) } else { ("review", 1) }
+    found = asked.values().count(entry => entry.has(topic))
     if found >= wanted { continue }
     expect found == @bank.count(entry => entry.has(topic) and @would_do(entry, group, lesson))
     about = if words.has(topic) { "word,{topic},{meaning(topic)}" } else { "grammar,{topic}," }
