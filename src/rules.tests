@@ -13,10 +13,24 @@ pub const groups: List<Text> = ["a", "b"]
 const lesson_count = 17  // Enough for a fourth review.
 
 data Teaching { topic: Text, lesson: Int, group: Text? }
-data Entry { words: List<Text>, grammar: List<Text>, translation: Text }
+
+// A word as a sentence spells it, and the dictionary words that it stands for.
+data Token { text: Text, words: List<Text> }
+
+data Entry { tokens: List<Token>, grammar: List<Text>, translation: Text }
 pub type Model { teachings: List<Teaching>, bank: List<Entry>, wanted: Int, explained: Int }
 
 fn pick(edit rng: Rng, choices: [Text]) -> Text { choices[rng.below(choices.size)] }
+
+fn make_up_token(edit rng: Rng) -> Token {
+  word = pick(edit rng, words)
+  match rng.below(10) {
+    0 => Token { text: pick(edit rng, ["Anna", "12"]), words: [] }
+    1 => Token { text: "ge{word}t", words: [word] }
+    2 => Token { text: "zum", words: [word, pick(edit rng, words)] }
+    else => Token { text: word, words: [word] }
+  }
+}
 
 pub fn make_up(seed: u32) -> Model {
   var rng = random.new(seed), teachings = List<Teaching>(), bank = List<Entry>()
@@ -27,22 +41,35 @@ pub fn make_up(seed: u32) -> Model {
 
   for number in 0..rng.below(40) {
     entry = Entry {
-      words: List.filled_by(1 + rng.below(4), _ => pick(edit rng, words)),
+      tokens: List.filled_by(1 + rng.below(4), _ => make_up_token(edit rng)),
       grammar: grammar.filter(_ => rng.chance(0.2)),
       translation: "#{number}#{if rng.chance(0.3) { pick(edit rng, words).upper_ascii() } else { "" }}",
     }
 
-    if not bank.any(other => other.words == entry.words) { bank.push(entry) }
+    if not bank.any(other => other.text() == entry.text()) { bank.push(entry) }
   }
 
   Model { teachings, bank, wanted: 1 + rng.below(5), explained: rng.below(3) }
 }
 
-fn Entry.text(self) -> Text { "{@words.join(" ")}." }
-fn Entry.has(self, topic: Text) -> Bool { @words.has(topic) or @grammar.has(topic) }
+fn Token.tagged(self) -> Text {
+  if @words.is_empty() or @words == [@text] { @text } else { "[{@text}={@words.join("+")}]" }
+}
+
+// Gives the first word a capital, even if it's in brackets.
+fn as_sentence(spellings: [Text]) -> Text {
+  text = spellings.join(" ")
+  start = if text.starts_with("[") { 2 } else { 1 }
+  "{text[..start].upper_ascii()}{text[start..]}."
+}
+
+fn Entry.text(self) -> Text { as_sentence(@tokens.map(token => token.text)) }
+fn Entry.tagged(self) -> Text { as_sentence(@tokens.map(token => token.tagged())) }
+fn Entry.words(self) -> List<Text> { @tokens.flat_map(token => token.words) }
+fn Entry.has(self, topic: Text) -> Bool { @words().has(topic) or @grammar.has(topic) }
 
 pub fn Model.files(self) -> Files {
-  var outline = "title: T\ngroups: a, b\nsentences per new topic: {@wanted}\n"
+  var outline = "title: T\ngroups: a, b\nnames: Anna\nsentences per new topic: {@wanted}\n"
   outline.add("explained words per sentence: {@explained}\n")
   for lesson in 0..lesson_count {
     outline.add("lesson: Part {lesson}\n")
@@ -52,7 +79,7 @@ pub fn Model.files(self) -> Files {
     }
   }
 
-  rows = @bank.map(entry => "{entry.text()};{entry.translation};{entry.grammar.join(",")}\n")
+  rows = @bank.map(entry => "{entry.tagged()};{entry.translation};{entry.grammar.join(",")}\n")
   Files {
     outline,
     words: "word;meaning\n" + words.map(word => "{word};{meaning(word)}\n").join(""),
@@ -86,7 +113,7 @@ fn Model.untaught(self, topics: [Text], group: Text, lesson: Int) -> Set<Text> {
 
 fn Model.would_do(self, entry: Entry, group: Text, lesson: Int) -> Bool {
   @untaught(entry.grammar, group, lesson).is_empty()
-    and @untaught(entry.words, group, lesson).size <= @explained
+    and @untaught(entry.words(), group, lesson).size <= @explained
 }
 
 // The parts of the HTML that are between `open` and the next `close`.
@@ -118,16 +145,19 @@ fn Model.check_exercise(self, page: Str, key: Str, group: Text, lesson: Int) -> 
     expect @would_do(entry, group, lesson) and needed.any(topic => entry.has(topic))
     explained = parts(question, "<p class='gloss'>", "</p>").map(gloss => visible(gloss))
     expect Set.of(explained)
-      == Set.of(@untaught(entry.words, group, lesson).map(word => "{word} = {meaning(word)}"))
+      == Set.of(@untaught(entry.words(), group, lesson).map(word => "{word} = {meaning(word)}"))
 
     if page.contains("Fill the gaps") {
       [answer] = parts(answers[at], "<b>", "</b>") else panic("a gap has one answer")
-      expect not visible(page).lower_ascii().contains(answer)
+      expect not visible(page).lower_ascii().contains(answer.lower_ascii())
       expect visible(question.replace("<span class='gap'>", answer)).starts_with(entry.text())
-      expect needed.has(answer) and entry.words.size >= 2
+      hidden = entry.tokens[visible(question.cut_text("<span class='gap'>").0).count(" ")]
+      expect answer.lower_ascii() == hidden.text and entry.tokens.size >= 2
+      expect hidden.words.any(word => needed.has(word))
     } else if page.contains("Put the words in order") {
       tiles = parts(question, "<span class='tile'>", "</span>")
-      expect tiles.sorted() == entry.words.sorted() and tiles != entry.words and tiles.size >= 3
+      in_order = entry.tokens.map(token => token.text)
+      expect tiles.sorted() == in_order.sorted() and tiles != in_order and tiles.size >= 3
     }
 
     asked.push(entry)
@@ -221,6 +251,7 @@ test "the pages and the requests keep every rule" (seed: u32) {
   set_time_limit(120s)
   model = make_up(seed)
   material = course.read(model.files())
+  expect material.warnings == []
   books = groups.map(group => workbook.plan(material, group))
   model.check(books.map(book => pages.render(material, book)), requests.render(material, books))
 }
