@@ -81,19 +81,25 @@ fn gives_away(text: Str, question: Question) -> Bool {
   not tagging.has_letter(answer) or is_printed_in(answer, text)
 }
 
-// Part of a longer word counts, as "Maschine" can be copied from "Kaffeemaschinen".
+// Part of a longer word counts, as "Maschine" can be copied from "Kaffeemaschinen". Punctuation may
+// stand for a space or for nothing, as "E-Mail" can be copied from "e mail" or from "email".
 fn is_printed_in(answer: Str, text: Str) -> Bool {
-  text.contains(answer) or fold(text).contains(fold(answer))
+  if text.contains(answer) { return true }
+  wanted = fold(answer)
+  shown = fold(text)
+  [" ", ""].any(
+    mark => input.tidy(shown.replace("-", mark)).contains(input.tidy(wanted.replace("-", mark)))
+  )
 }
 
-// Drops the differences that wouldn't stop a learner from copying: case, accents, vowel points,
-// invisible characters such as a soft hyphen, and punctuation.
+// Drops the differences that wouldn't stop a learner from copying: case, accents, vowel points and
+// invisible characters such as a soft hyphen. All punctuation becomes a hyphen.
 fn fold(text: Str) -> Text {
   var folded = ""
   for c in text_search.fold(unicode.fold_full(unicode.nfkd(text))).chars {
     if unicode.is_default_ignorable(c) or unicode.category(c) == :nonspacing_mark { continue }
-    folded.push_char(if unicode.is_punctuation_or_symbol(c) { ' ' } else { c })
+    folded.push_char(if unicode.is_punctuation_or_symbol(c) { '-' } else { c })
   }
 
-  input.tidy(folded)
+  folded
 }

@@ -17,6 +17,11 @@ test is_printed_in {
   "Maschine", "Ma\u{ad}schine"      => true
   "Motor", "Ｍｏｔｏｒ"             => true
   "كَتَبَ", "كتب"                      => true
+  "E-Mail", "The email is here."    => true
+  "Email", "an e-mail"              => true
+  "E-Mail", "an e mail"             => true
+  "geht’s gut", "Wie gehts gut?"    => true
+  "ist", "this time"                => false
   "Maschine", "the machine"         => false
 }
 

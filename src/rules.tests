@@ -28,6 +28,7 @@ fn make_up_token(edit rng: Rng) -> Token {
     0 => Token { text: pick(edit rng, ["Anna", "12"]), words: [] }
     1 => Token { text: "ge{word}t", words: [word] }
     2 => Token { text: "zum", words: [word, pick(edit rng, words)] }
+    3 => Token { text: "{word[..1]}-{word[1..]}", words: [word] }
     else => Token { text: word, words: [word] }
   }
 }
@@ -123,6 +124,8 @@ fn parts(html: Str, open: Str, close: Str) -> List<Text> {
 
 fn visible(html: Str) -> Text { parts(">{html}", ">", "<").join("") }
 
+fn spelling(text: Str) -> Text { text.lower_ascii().replace("-", "") }
+
 // The items of the list under a heading, in alphabetical order.
 fn listed(html: Str, heading: Str) -> List<Text> {
   parts(html, "<h3>{heading}</h3>", "</ul>")
@@ -149,7 +152,7 @@ fn Model.check_exercise(self, page: Str, key: Str, group: Text, lesson: Int) -> 
 
     if page.contains("Fill the gaps") {
       [answer] = parts(answers[at], "<b>", "</b>") else panic("a gap has one answer")
-      expect not visible(page).lower_ascii().contains(answer.lower_ascii())
+      expect not spelling(visible(page)).contains(spelling(answer))
       expect visible(question.replace("<span class='gap'>", answer)).starts_with(entry.text())
       hidden = entry.tokens[visible(question.cut_text("<span class='gap'>").0).count(" ")]
       expect answer.lower_ascii() == hidden.text and entry.tokens.size >= 2
