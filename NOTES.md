@@ -27,7 +27,7 @@ The spec is a brief, so these were decided here. The owner may want another answ
 - Sentences with fewer words to explain are chosen first, then those that the group has seen least, then those that meet the most needs.
 - A sentence appears at most once in a lesson, but may come back in a later one. A repeat in the bank is left out with a warning.
 - About a third of a lesson's sentences go to each kind of exercise. Translation is into the language that's being learned.
-- A gap asks for a new or due word, in a sentence of two words or more. An ordering needs three, and drops the punctuation and the starting capital.
+- A gap asks for a new or due word, in a sentence of two words or more. An ordering needs three, and drops the punctuation and the starting capital. If its shuffled words still spell the sentence, it becomes a translation.
 - The key gives only the bank's sentence, though other orders and translations may be right.
 - The same course always gives the same files. A change to the bank may change any lesson, and the edition code then changes too.
 - A run replaces its own files in the output folder, and leaves others alone, including those of a group that has been dropped.

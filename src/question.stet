@@ -63,7 +63,7 @@ pub fn tiles_of(sentence: Sentence) -> List<Text> {
 // With two words, the only wrong order would give the right one away.
 const fewest_tiles = 3
 
-// Returns none if the sentence has too few different words to jumble.
+// Returns none if the sentence has too few different words to jumble, or still reads the same.
 pub fn ordering(card: Card, edit rng: Rng) -> Question? {
   in_order = tiles_of(card.sentence)
   if in_order.size < fewest_tiles { return none }
@@ -72,6 +72,7 @@ pub fn ordering(card: Card, edit rng: Rng) -> Question? {
 
 fn jumble(in_order: [Text], edit rng: Rng) -> List<Text>? {
   claim if result is some(tiles) { is_permutation(tiles, in_order) and tiles != in_order }
+  claim if result is some(tiles) { spelling(tiles) != spelling(in_order) }
 
   var tiles = copy in_order
   rng.shuffle(edit tiles)
@@ -80,5 +81,8 @@ fn jumble(in_order: [Text], edit rng: Rng) -> List<Text>? {
     tiles.swap(0, different)
   }
 
-  tiles
+  if spelling(tiles) == spelling(in_order) { none } else { tiles }
 }
+
+// Two orders can spell the same thing, as "ha ha" and "ha" do.
+fn spelling(tiles: [Text]) -> Text { tiles.join("").replace(" ", "") }

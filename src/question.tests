@@ -35,3 +35,15 @@ test "a short or repetitive sentence makes no ordering" {
   var rng = random.new(1)
   expect ordering(sample_card(each("Der Motor.|x|", "Hier, hier, hier!|x|")), edit rng) is none
 }
+
+// This is "Thank you, Mr. Xie", whose first two words read the same either way round.
+test "an ordering never spells its sentence, even with its words swapped" (seed: u32) {
+  var rng = random.new(seed)
+  card = sample_card(
+    each("[谢谢=der][谢=Motor][先生=hier]。|x|", "[谢 谢=der] [谢=Motor] [先生=hier].|x|")
+  )
+  if ordering(card, edit rng) is some(question) {
+    :ordering(tiles) = question.task else panic("it's an ordering")
+    expect tiles.join("").replace(" ", "") != "谢谢谢先生"
+  }
+}
