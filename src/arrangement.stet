@@ -145,6 +145,6 @@ fn add_translations(edit exercises: List<Exercise>, lesson_number: Int, cards: [
   claim is_dealt(cards, old exercises, exercises, [])
 
   if cards.is_empty() { return }
-  questions = cards.map(card => Question { card, task: :translation })
+  questions = cards.map(card => question.translation(card))
   exercises.push(Exercise.new(next_number(exercises, lesson_number), :translation, questions))
 }

@@ -3,7 +3,7 @@ import random { Rng }
 import ./course { Course }
 import ./selection { Level }
 import ./sentence { Sentence }
-import ./tagging
+import ./tagging { text_of }
 
 pub data Gloss { word: Text, meaning: Text }
 
@@ -38,14 +38,39 @@ pub type Task =
   | translation
 
 // Every question shows its translation, so that the learner knows which sentence is meant.
-pub data Question { card: Card, task: Task }
+pub type Question { pub readonly card: Card, pub readonly task: Task }
+  // A gap's answer completes the bank's sentence.
+  claim if @task is :gap(before, answer, after) {
+    before.bytes + answer.bytes + after.bytes == text_of(@card.sentence.pieces)
+  }
+  // An ordering has just the sentence's words, and they can't be copied out as they stand.
+  claim if @task is :ordering(tiles) {
+    is_permutation(tiles, words_of(@card.sentence))
+      and letters_of(tiles) != letters_of(words_of(@card.sentence))
+  }
+
+spec fn words_of(sentence: Sentence) -> [Text] {
+  sentence.pieces.filter(piece => piece.role is :free | :words(_)).map(piece => piece.loose)
+}
+
+spec fn letters_of(words: [Text]) -> [u8] {
+  words.flat_map(word => word.bytes).filter(byte => byte != ' ')
+}
 
 pub fn Question.answer(self) -> Text {
+  claim if @task is :gap(before, _, after) {
+    before.bytes + result.bytes + after.bytes == text_of(@card.sentence.pieces)
+  } else {
+    result == text_of(@card.sentence.pieces)
+  }
+
   match @task {
     :gap(_, answer, _) => answer
     :ordering(_) | :translation => @card.sentence.text()
   }
 }
+
+pub fn translation(card: Card) -> Question { Question { card, task: :translation } }
 
 // Blanks out one piece of the sentence.
 pub fn gap(card: Card, at: Size) -> Question {
@@ -72,7 +97,7 @@ pub fn ordering(card: Card, edit rng: Rng) -> Question? {
 
 fn jumble(in_order: [Text], edit rng: Rng) -> List<Text>? {
   claim if result is some(tiles) { is_permutation(tiles, in_order) and tiles != in_order }
-  claim if result is some(tiles) { spelling(tiles) != spelling(in_order) }
+  claim if result is some(tiles) { letters_of(tiles) != letters_of(in_order) }
 
   var tiles = copy in_order
   rng.shuffle(edit tiles)
@@ -85,4 +110,8 @@ fn jumble(in_order: [Text], edit rng: Rng) -> List<Text>? {
 }
 
 // Two orders can spell the same thing, as "ha ha" and "ha" do.
-fn spelling(tiles: [Text]) -> Text { tiles.join("").replace(" ", "") }
+fn spelling(tiles: [Text]) -> List<u8> {
+  claim result == letters_of(tiles)
+
+  tiles.flat_map(tile => tile.bytes).filter(byte => byte != ' ')
+}

@@ -20,7 +20,13 @@ pub fn Piece.words(self) -> List<Text> {
   if @role is :words(forms) { forms } else { [] }
 }
 
-pub fn join(pieces: [Piece]) -> Text { pieces.map(piece => piece.text).join("") }
+pub spec fn text_of(pieces: [Piece]) -> [u8] { pieces.flat_map(piece => piece.text.bytes) }
+
+pub fn join(pieces: [Piece]) -> Text {
+  claim result == text_of(pieces)
+
+  pieces.map(piece => piece.text).join("")
+}
 
 // The word list, and the outline's names. Capitals matter, since "Sie" isn't "sie".
 pub data Vocabulary { meanings: Map<Text, Text>, names: Set<Text> }
