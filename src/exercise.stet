@@ -22,6 +22,25 @@ pub type Exercise {
     not gives_away(@heading, asked)
       and every other in @questions { not gives_away(printed(other), asked) }
   }
+  // The same for an exact copy, without relying on `printed` or `gives_away`.
+  claim every asked in @questions {
+    if asked.task is :gap(_, answer, _) {
+      not @heading.contains(answer) and every other in @questions { not shows(other, answer) }
+    }
+  }
+
+// Whether the text is in the question's sentence, its translation or an explanation.
+spec fn shows(asked: Question, text: Str) -> Bool {
+  is_in_prompt = match asked.task {
+    :gap(before, _, after) => before.contains(text) or after.contains(text)
+    :ordering(tiles) => any tile in tiles { tile.contains(text) }
+    :translation => false
+  }
+
+  is_in_prompt
+    or asked.card.sentence.translation.contains(text)
+    or any gloss in asked.card.glosses { gloss.word.contains(text) or gloss.meaning.contains(text) }
+}
 
 // Gaps have to be added one at a time, since any of them may be refused.
 pub fn Exercise.new(
@@ -63,6 +82,10 @@ pub spec fn questions_on(topic: Topic, exercises: [Exercise]) -> Int {
 // All the text that a workbook shows for a question, apart from its number. Whatever is added to a
 // question in pages.stet has to be added here too.
 fn printed(question: Question) -> Text {
+  claim every text: Text {
+    if shows(question, text) { result.contains(text) }
+  }
+
   prompt = match question.task {
     :gap(before, _, after) => "{before} {after}"
     :ordering(tiles) => tiles.join(" ")
