@@ -31,7 +31,19 @@ pub type Purpose = practice | review
 // A topic that a lesson should have, and in how many sentences.
 pub data Need { topic: Topic, purpose: Purpose, sentences: Int }
 
+// A lesson practices each topic that it's the first to teach, and reviews each one that's due.
+pub spec fn is_needed(need: Need, taught: Syllabus, lesson: Size, per_new_topic: Int) -> Bool {
+  taught.first_lesson.get(need.topic) is some(first) and match need.purpose {
+    :practice => first == lesson and need.sentences == per_new_topic
+    :review => syllabus.is_review_due(lesson - first) and need.sentences == 1
+  }
+}
+
 pub fn needs_at(level: Level, sentences_per_new_topic: Int) -> List<Need> {
+  claim every need: Need {
+    result.has(need) == is_needed(need, level.syllabus, level.lesson, sentences_per_new_topic)
+  }
+
   claim every topic, first in level.syllabus.first_lesson {
     if syllabus.is_review_due(level.lesson - first) {
       result.has(Need { topic, purpose: :review, sentences: 1 })

@@ -71,11 +71,14 @@ pub fn Syllabus.knows(self, topic: Topic, lesson: Size) -> Bool {
 }
 
 pub fn Syllabus.new_in(self, lesson: Size) -> List<Topic> {
+  claim every topic: Topic { result.has(topic) == (@first_lesson.get(topic) == lesson) }
+
   @first_lesson.filter_map((topic, first) => if first == lesson { some(topic) } else { none })
 }
 
 pub fn Syllabus.due_in(self, lesson: Size) -> List<Topic> {
   claim every topic, first in @first_lesson { result.has(topic) == is_review_due(lesson - first) }
+  claim every topic in result { @first_lesson.has(topic) }
 
   var due = List<Topic>()
   for topic, first in @first_lesson {

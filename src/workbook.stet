@@ -21,13 +21,21 @@ pub data Workbook { group: Text, syllabus: Syllabus, chapters: List<Chapter> }
 
 pub fn plan(course: Course, group: Str) -> Workbook {
   claim identical(result.syllabus, Syllabus.new(course.outline.lessons, group))
-  claim result.chapters.size == course.outline.lessons.size
+  claim result.group == group and result.chapters.size == course.outline.lessons.size
   claim every lesson, chapter in result.chapters {
     uses_only_what_is_known(chapter, course, result.syllabus, lesson)
   }
 
   claim every lesson, chapter in result.chapters {
     accounts_for_reviews(chapter, result.syllabus, lesson)
+  }
+
+  claim every lesson, chapter in result.chapters {
+    lists_its_needs(chapter, course, result.syllabus, lesson)
+  }
+
+  claim every chapter in result.chapters {
+    is_missing_exactly(chapter.missing, chapter.needs, chapter.exercises)
   }
 
   claim every lesson, chapter in result.chapters {
@@ -68,6 +76,27 @@ spec fn accounts_for_reviews(chapter: Chapter, taught: Syllabus, lesson: Size) -
   }
 }
 
+spec fn lists_its_needs(chapter: Chapter, course: Course, taught: Syllabus, lesson: Size) -> Bool {
+  every need: Need {
+    chapter.needs.has(need)
+      == selection.is_needed(need, taught, lesson, course.outline.sentences_per_new_topic)
+  }
+}
+
+// Each need is met or listed, and whatever is listed is short by just that many questions.
+spec fn is_missing_exactly(missing: [Shortfall], needs: [Need], exercises: [Exercise]) -> Bool {
+  (every need in needs {
+    questions_on(need.topic, exercises) >= need.sentences
+      or any shortfall in missing { shortfall.need == need }
+  })
+    and every shortfall in missing {
+      needs.has(shortfall.need)
+        and shortfall.sentences > 0
+        and shortfall.sentences
+          == shortfall.need.sentences - questions_on(shortfall.need.topic, exercises)
+    }
+}
+
 spec fn asks_only_for_what_is_lacking(chapter: Chapter, course: Course, level: Level) -> Bool {
   every shortfall in chapter.missing {
     every sentence in course.bank.sentences {
@@ -87,6 +116,8 @@ pub fn level_at(course: Course, syllabus: Syllabus, lesson: Size) -> Level {
 fn plan_chapter(course: Course, level: Level, edit times_used: List<Int>) -> Chapter {
   claim uses_only_what_is_known(result, course, level.syllabus, level.lesson)
   claim accounts_for_reviews(result, level.syllabus, level.lesson)
+  claim lists_its_needs(result, course, level.syllabus, level.lesson)
+  claim is_missing_exactly(result.missing, result.needs, result.exercises)
   claim asks_only_for_what_is_lacking(result, course, level)
 
   needs = selection.needs_at(level, course.outline.sentences_per_new_topic)
@@ -116,17 +147,7 @@ fn plan_chapter(course: Course, level: Level, edit times_used: List<Int>) -> Cha
 
 // This looks at the finished exercises, so it doesn't matter how their sentences were chosen.
 fn shortfalls(needs: [Need], exercises: [Exercise]) -> List<Shortfall> {
-  claim every need in needs {
-    questions_on(need.topic, exercises) >= need.sentences
-      or any shortfall in result { shortfall.need == need }
-  }
-
-  claim every shortfall in result {
-    needs.has(shortfall.need)
-      and shortfall.sentences > 0
-      and shortfall.sentences
-        == shortfall.need.sentences - questions_on(shortfall.need.topic, exercises)
-  }
+  claim is_missing_exactly(result, needs, exercises)
 
   var missing = List<Shortfall>()
   for need in needs {
