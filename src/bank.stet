@@ -13,6 +13,8 @@ pub type Bank { pub readonly sentences: List<Sentence>, by_topic: Map<Topic, Lis
 pub fn Bank.new() -> Bank { Bank { sentences: [], by_topic: Map() } }
 
 pub fn Bank.add(edit self, take sentence: Sentence) {
+  claim @sentences == old @sentences + [sentence]
+
   add_to_index(edit @by_topic, sentence.topics, @sentences.size)
   @sentences.push(sentence)
 }

@@ -20,6 +20,15 @@ pub fn Sentence.new(
   grammar: [Text],
 ) -> Sentence {
   claim every point in grammar { result.topics.has(:grammar(point)) }
+  claim result.pieces == pieces and result.translation == translation
+
+  // A topic that the sentence doesn't have would pass for a review of it.
+  claim every topic in result.topics {
+    match topic {
+      :word(word) => any piece in pieces { piece.words().has(word) }
+      :grammar(point) => grammar.has(point)
+    }
+  }
 
   var topics = List<Topic>()
   for piece in pieces {

@@ -17,6 +17,8 @@ pub data Piece {
 }
 
 pub fn Piece.words(self) -> List<Text> {
+  claim if @role is :words(forms) { result == forms } else { result.is_empty() }
+
   if @role is :words(forms) { forms } else { [] }
 }
 

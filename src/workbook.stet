@@ -42,6 +42,10 @@ pub fn plan(course: Course, group: Str) -> Workbook {
     asks_only_for_what_is_lacking(chapter, course, level_at(course, result.syllabus, lesson))
   }
 
+  claim every lesson, chapter in result.chapters {
+    draws_on_the_bank(chapter, course, level_at(course, result.syllabus, lesson))
+  }
+
   syllabus = Syllabus.new(course.outline.lessons, group)
   var chapters = List<Chapter>(), times_used = List.filled(course.bank.sentences.size, 0)
   for lesson in 0..course.outline.lessons.size {
@@ -109,7 +113,20 @@ spec fn asks_only_for_what_is_lacking(chapter: Chapter, course: Course, level: L
   }
 }
 
+// Every sentence is the tutor's, and has no more to explain than the outline allows.
+spec fn draws_on_the_bank(chapter: Chapter, course: Course, level: Level) -> Bool {
+  every card: Card {
+    if is_asked(card, chapter.exercises) {
+      course.bank.sentences.has(card.sentence) and level.allows(card.sentence)
+    }
+  }
+}
+
+// The claims above judge by this too, so a slip here would otherwise leave them all true.
 pub fn level_at(course: Course, syllabus: Syllabus, lesson: Size) -> Level {
+  claim identical(result.syllabus, syllabus) and result.lesson == lesson
+  claim result.explained_per_sentence == course.outline.explained_per_sentence
+
   Level { syllabus, lesson, explained_per_sentence: course.outline.explained_per_sentence }
 }
 
@@ -119,6 +136,7 @@ fn plan_chapter(course: Course, level: Level, edit times_used: List<Int>) -> Cha
   claim lists_its_needs(result, course, level.syllabus, level.lesson)
   claim is_missing_exactly(result.missing, result.needs, result.exercises)
   claim asks_only_for_what_is_lacking(result, course, level)
+  claim draws_on_the_bank(result, course, level)
 
   needs = selection.needs_at(level, course.outline.sentences_per_new_topic)
   chosen = selection.select(course.bank, level, needs, times_used)
