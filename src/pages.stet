@@ -3,7 +3,7 @@ import codec
 import markup
 import sha256
 import ./course { Course }
-import ./exercise { Exercise }
+import ./exercise { Exercise, questions_on }
 import ./outline { Topic }
 import ./question { Question }
 import ./workbook { Chapter, Workbook }
@@ -134,6 +134,15 @@ fn reviews(chapter: Chapter) -> Html {
 }
 
 fn first_question_on(topic: Topic, chapter: Chapter) -> Text? {
+  claim (result is none) == (questions_on(topic, chapter.exercises) == 0)
+  claim if result is some(place) {
+    any exercise in chapter.exercises {
+      any at, asked in exercise.questions {
+        asked.card.sentence.topics.has(topic) and place == "{exercise.number} no. {at + 1}"
+      }
+    }
+  }
+
   for exercise in chapter.exercises {
     if exercise.questions.find_where(asked => asked.card.sentence.topics.has(topic)) is some(at) {
       return "{exercise.number} no. {at + 1}"
