@@ -61,7 +61,8 @@ test "each group's saved files keep every rule" (seed: u32) with scenarios {
     write_file("course/outline.txt", files.outline)
     write_file("course/words.csv", files.words)
     write_file("course/sentences.csv", files.sentences)
-    expect run_command("course out").exit_code == 0
+    run = run_command("course out")
+    expect run.exit_code == 0 and run.stderr == ""
 
     books = rules.groups.map(group => Pages {
       workbook: saved("{group}-workbook.html"),
@@ -69,6 +70,17 @@ test "each group's saved files keep every rule" (seed: u32) with scenarios {
     })
 
     model.check(books, saved("requests.csv"))
+
+    // The summary agrees with the files.
+    expect run.stdout.lines().size == books.size
+    for at, group in rules.groups {
+      questions = books[at].key.count("<li lang=").with_noun("question", "questions")
+      due = books[at].key.count("<li><bdi>")
+      reviews =
+        "{due - books[at].key.count("<b>missing</b>")} of {due.with_noun("review", "reviews")}"
+      wanted = saved("requests.csv").count("\n{group},").with_noun("request", "requests")
+      expect run.stdout.lines()[at] == "{group}: {questions}, {reviews}, {wanted}"
+    }
   })
 }
 
@@ -79,6 +91,16 @@ test "a sentence that's left out is only a warning" with scenarios {
       stdout: "buyers: 0 questions, 0 of 1 review, 2 requests\n",
       stderr: "warning: sentences.csv:2: left out: it has no translation\n",
     }
+  })
+}
+
+test "every sentence that's left out gets its warning" with scenarios {
+  with_course(() => {
+    write_file("course/sentences.csv", bank_header + "Ich!,,\nIch?,,\n")
+    expect run_command("course out").stderr.lines() == [
+      "warning: sentences.csv:2: left out: it has no translation",
+      "warning: sentences.csv:3: left out: it has no translation",
+    ]
   })
 }
 

@@ -27,6 +27,12 @@ test "a lesson starts with what it teaches" {
   expect page.count("New words") == 1
 }
 
+test "both pages say that they're UTF-8, and keep a question on one sheet with its explanations" {
+  pages = pages_for([])
+  page = each(pages.workbook, pages.key)
+  expect page.contains(`<meta charset="utf-8">`) and page.contains("li \{ break-inside: avoid; }")
+}
+
 test "a lesson needs no title" {
   course = samples.course_of("lesson:", [])
   expect render(course, workbook.plan(course, "buyers")).key.contains("<h2>Lesson 1</h2>")
@@ -47,4 +53,8 @@ test "a workbook shares its edition with its key, and a changed answer makes a n
   first = pages_for(["Motor!|Engine!|"])
   expect edition(first.workbook) is not none and edition(first.workbook) == edition(first.key)
   expect edition(first.workbook) != edition(pages_for(["Motor?|Engine!|"]).workbook)
+}
+
+test "a changed question makes a new edition, even if its answer is the same" {
+  expect edition(pages_for(["Motor!|Engine!|"]).key) != edition(pages_for(["Motor!|Drive!|"]).key)
 }

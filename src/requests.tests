@@ -21,3 +21,9 @@ test "asks only for as many more as it takes" {
   expect rows_for(lessons, ["Preis!|x|"]) == ["buyers,1,word,Preis,price,practice,1,,,"]
   expect rows_for(lessons, ["Preis!|x|", "Preis?|x|"]) == []
 }
+
+test "the sheet starts with Excel's mark, and names its columns in the order of their cells" {
+  expect render(samples.course_of("lesson: 1", []), [])
+    == "\u{feff}group,lesson,kind,topic,meaning,needed for,sentences needed,"
+      + "nearest sentence,its line,untaught in it\r\n"
+}

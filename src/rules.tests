@@ -139,6 +139,11 @@ fn Model.check_exercise(self, page: Str, key: Str, group: Text, lesson: Int) -> 
   questions = parts(page, "<li>", "</li>")
   answers = parts(key, "dir='auto'>", "</li>")
   expect questions.size == answers.size and not questions.is_empty()
+
+  // Only the heading is outside the questions, which the page and the key number in the same way.
+  expect page.cut_text("</h3>").1 == "\n<ol>\n<li>{questions.join("</li>\n<li>")}</li>\n</ol>"
+  expect key.contains("</h3>\n<ol>\n")
+
   needed = @new_in(group, lesson) + @due_in(group, lesson)
   var asked = List<Entry>()
   for at, question in questions {
@@ -150,6 +155,7 @@ fn Model.check_exercise(self, page: Str, key: Str, group: Text, lesson: Int) -> 
     expect Set.of(explained)
       == Set.of(@untaught(entry.words(), group, lesson).map(word => "{word} = {meaning(word)}"))
 
+    var prompt = ""
     if page.contains("Fill the gaps") {
       [answer] = parts(answers[at], "<b>", "</b>") else panic("a gap has one answer")
       expect not spelling(visible(page)).contains(spelling(answer))
@@ -157,12 +163,15 @@ fn Model.check_exercise(self, page: Str, key: Str, group: Text, lesson: Int) -> 
       hidden = entry.tokens[visible(question.cut_text("<span class='gap'>").0).count(" ")]
       expect answer.lower_ascii() == hidden.text and entry.tokens.size >= 2
       expect hidden.words.any(word => needed.has(word))
+      prompt = entry.text().replace(answer, "")
     } else if page.contains("Put the words in order") {
       tiles = parts(question, "<span class='tile'>", "</span>")
       in_order = entry.tokens.map(token => token.text)
       expect tiles.sorted() == in_order.sorted() and tiles != in_order and tiles.size >= 3
+      prompt = tiles.join(" ") + " "
     }
 
+    expect visible(question) == prompt + entry.translation + explained.join("")
     asked.push(entry)
   }
 
