@@ -99,6 +99,13 @@ fn read_bank(
 }
 
 fn read_sentence(row: Row, vocabulary: Vocabulary, outlined: Set<Topic>) -> Sentence {
+  // None of the grammar that the tutor listed is dropped.
+  claim if succeeds {
+    every point in input.split_list(row.cells[2]) {
+      result.topics.has(:grammar(point)) and outlined.has(:grammar(point))
+    }
+  }
+
   pieces = tagging.parse(row.cells[0], vocabulary)
   translation = row.cells[1]
   grammar = input.split_list(row.cells[2])

@@ -47,3 +47,33 @@ test "a bank with no grammar column is refused, since all of it would look easy"
   expect errors_in(Files { ..good, sentences: "sentence,translation\nIch.,Me." })
     == ["sentences.csv:1: needs a column called `grammar`"]
 }
+
+test "a sentence keeps all its grammar, and is left out if any of it is never taught" {
+  found = read(Files {
+    ..good,
+    outline: good.outline + ", past, plural",
+    sentences: "sentence;translation;grammar\nIch.;Me.;past, present, plural\nIch!;Me!;past, dative",
+  })
+
+  expect found.bank.sentences.map(kept => kept.topics)
+    == [[:word("ich"), :grammar("past"), :grammar("present"), :grammar("plural")]]
+  expect found.warnings.map(warning => warning.describe())
+    == ["sentences.csv:3: left out: no lesson teaches the grammar \"dative\""]
+}
+
+test "sentences that differ only in a capital aren't repeats" {
+  found = read(Files { ..good, sentences: "sentence,translation,grammar\nIch.,Me.,\nich.,Me.," })
+  expect found.bank.sentences.size == 2
+}
+
+test "a word is the same in each file, however its accents and spaces were typed" {
+  typed = ["die Tür", "die Tu\u{308}r", "die\u{a0} Tür"]
+  found = read(Files {
+    outline: "title: T\ngroups: a\nlesson: One\nwords: {typed[each(0..3)]}",
+    words: "word,meaning\n{typed[each(0..3)]},the door",
+    sentences: "sentence,translation,grammar\n[{typed[each(0..3)]}],the door,",
+  })
+
+  expect found.outline.lessons[0].entries.map(entry => entry.topic) == [:word("die Tür")]
+  expect found.bank.sentences.map(kept => kept.topics) == [[:word("die Tür")]]
+}

@@ -96,7 +96,11 @@ fn is_punctuation(c: Char) -> Bool {
   unicode.category(c).label.starts_with("P") and c is not '%' | '&' | '#' | '§' | '@'
 }
 
-pub fn has_letter(text: Str) -> Bool { text.char_list().any(unicode.is_letter) }
+pub fn has_letter(text: Str) -> Bool {
+  claim result == any c in text.chars { unicode.is_letter(c) }
+
+  text.char_list().any(unicode.is_letter)
+}
 
 fn Vocabulary.has(self, form: Str) -> Bool { @meanings.has(form) or @names.has(form) }
 
@@ -105,6 +109,14 @@ fn Vocabulary.role_of_tag(self, tag: Str) -> Role {
 }
 
 fn Vocabulary.role_of_untagged(self, text: Str, is_at_start: Bool) -> Role {
+  // A word only escapes being taught if it's a name, or has no letters.
+  claim if succeeds and result is not :words(_) {
+    not @meanings.has(text)
+      and (@names.has(text)
+        or (is_at_start and @names.has(lower_first(text)))
+        or not has_letter(text))
+  }
+
   lowered = lower_first(text)
   if is_at_start and lowered != text and @has(lowered) {
     if @has(text) {
@@ -119,6 +131,13 @@ fn Vocabulary.role_of_untagged(self, text: Str, is_at_start: Bool) -> Role {
 
 // A name that's also in the word list counts as a word, so that it can't stand in for one.
 fn Vocabulary.role_of_forms(self, forms: [Text]) -> Role {
+  claim succeeds == every form in forms { @meanings.has(form) or @names.has(form) }
+  claim if succeeds {
+    every form: Text {
+      (result is :words(words) and words.has(form)) == (forms.has(form) and @meanings.has(form))
+    }
+  }
+
   if forms.first_where(form => not @has(form)) is some(unknown) {
     fail BadSentence { message: "\"{unknown}\" isn't in the word list or among the names" }
   }

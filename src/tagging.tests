@@ -27,6 +27,7 @@ test tags {
   "[Annas=Anna] E-Mail: 12,50 € (5 %)" => "Annas= E-Mail=E-Mail 12,50= €= 5= %="
   "[我][是]Anna。"                     => "我=我 是=是 Anna="
   "Morgen? Morgen!"                    => "Morgen=morgen Morgen=morgen"
+  "zu ¿Morgen? zu, ¡Morgen!"           => "zu=zu Morgen=morgen zu=zu Morgen=morgen"
   "[Sie=sie] laufen, Sie laufen"       => "Sie=sie laufen=laufen Sie=Sie laufen=laufen"
 }
 
@@ -34,6 +35,11 @@ test "a word that can't be identified is refused" {
   expect tags("der Motor") == "\"Motor\" isn't in the word list or among the names"
   expect tags("der Morgen") == "\"Morgen\" isn't in the word list or among the names"
   expect tags("[Motor=]") == "\"\" isn't in the word list or among the names"
+  for word in ["GmbH", "EDV", "B2B", "U-Bahn", "你", "мотор"] {
+    expect tags("der {word}") == "\"{word}\" isn't in the word list or among the names"
+  }
+
+  expect tags("[zur=zu+die]") == "\"die\" isn't in the word list or among the names"
   expect tags("Sie laufen") == "\"Sie\" needs a tag: [Sie=Sie] or [Sie=sie]"
 }
 
