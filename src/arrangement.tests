@@ -38,6 +38,12 @@ test gap_answers {
   "Anna, 12 hier.|x|"      => []
 }
 
+test "a longer word is the better gap, and one that's given away makes way for the next" {
+  expect gap_answers("Motor, [Motoren=Motor].|x|") == ["Motoren", "Motor"]
+  [exercise] = arrange([sample_card("Motor, der hier.|der|")], 1, needs) else panic("one card")
+  expect exercise.questions.map(asked => asked.answer()) == ["Motor"]
+}
+
 table Row | text: Str {
   short   | "Motor!|x|"
   plain   | "Der Motor hier.|x|"

@@ -17,6 +17,11 @@ test is_printed_in {
   "Maschine", "Ma\u{ad}schine"      => true
   "Motor", "Ｍｏｔｏｒ"             => true
   "كَتَبَ", "كتب"                      => true
+  "Maschine", "Ma\u{2060}schine"    => true
+  "जरा", "ज\u{93c}रा"               => true
+  "ホテル", "ﾎﾃﾙ"                   => true
+  "ᎠᎹ", "ꭰꮉ"                        => true
+  "Işık", "ışık"                    => true
   "E-Mail", "The email is here."    => true
   "Email", "an e-mail"              => true
   "E-Mail", "an e mail"             => true

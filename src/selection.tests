@@ -45,3 +45,19 @@ test "a fresh sentence beats a repeat, but not if a word has to be explained" {
   expect selected(1, ["Ich.|x|", "Ich!|x|"], seen: "Ich.") == ["Ich!"]
   expect selected(1, ["Ich, Motor.|x|", "Ich.|x|"], seen: "Ich.") == ["Ich."]
 }
+
+test "a fresh sentence beats a repeat that meets more needs" {
+  expect selected(1, ["Ich, du.|x|", "Ich.|x|", "Du.|x|"], seen: "Ich, du.") == ["Du.", "Ich."]
+}
+
+// "ich" is the rarest and goes first. It brings "hier" along, so "Du, hier." has no advantage.
+test "a need that's already met doesn't count in a sentence's favor" {
+  sentences: List<Str> = [
+    "Ich.|x|", "Du, Anna.|x|", "Du, hier.|x|", "Ich, hier!|x|", "Du, du.|x|", "Hier.|x|",
+  ]
+  expect selected(1, sentences) == ["Du, Anna.", "Ich, hier!"]
+}
+
+test "a rare word is served first, since its sentence may bring a common one along" {
+  expect selected(1, ["Ich.|x|", "Ich, du.|x|"], seen: "Ich, du.") == ["Ich, du."]
+}

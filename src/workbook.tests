@@ -44,3 +44,9 @@ test "what the bank can't supply is listed as missing, lesson by lesson" {
     [(:word("Motor"), review)],
   ]
 }
+
+test "once every sentence has been seen, the least seen comes back" {
+  course = samples.course_of(lessons + "\nlesson:".repeat(4), ["Hier.|x|", "Hier!|x|"])
+  expect plan(course, "buyers").chapters.flat_map(sentences_in)
+    == ["Hier.", "Hier!", "Hier.", "Hier!"]
+}
