@@ -3,6 +3,7 @@
 import csv
 import os
 import random
+import re
 import subprocess
 
 LESSONS, GROUPS, SENTENCES, WORDS_PER_LESSON = 100, 6, 30_000, 30
@@ -25,6 +26,7 @@ with open("course/outline.txt", "w", encoding="utf-8") as outline:
 with open("course/words.csv", "w", encoding="utf-8") as listing:
     print("word,meaning", *(f"{word},a meaning" for word in words), sep="\n", file=listing)
 
+grammar_of = []
 with open("course/sentences.csv", "w", encoding="utf-8") as bank:
     print("sentence,translation,grammar", file=bank)
     for number in range(SENTENCES):
@@ -33,11 +35,48 @@ with open("course/sentences.csv", "w", encoding="utf-8") as bank:
         # As in a real language, the first words are by far the commonest.
         chosen = [words[int(known ** rng.random()) - 1] for _ in range(7)]
         chosen.append(words[known - 1 - rng.randrange(WORDS_PER_LESSON)])
+        grammar_of.append(f"point {lesson}")
         print(f"{' '.join(chosen)}.,This is sentence {number}.,point {lesson}", file=bank)
 
 subprocess.run([os.environ["PROGRAM"], "course", "out"], check=True, timeout=300)
 
+
+def taught_in(lesson, g):
+    new = words[lesson * WORDS_PER_LESSON:][:WORDS_PER_LESSON]
+    return {f"point {lesson}", new[g], *new[GROUPS:]}
+
+
+def side_by_side(page, key, start):
+    return zip(page.split(start)[1:], key.split(start)[1:], strict=True)
+
+
+def check_lesson(page, key, lesson, g, known):
+    """Checks the rules on teaching, gaps and reviews, and returns the reviews that are missing."""
+    sentences = {}
+    for exercise, answers in side_by_side(page, key, "<section class='exercise'>"):
+        number = re.match(r"<h3>(\S+)", exercise)[1]
+        shown = re.sub("<[^>]*>", " ", exercise.split("</section>")[0]).lower()
+        questions = re.findall("<li>(.*)</li>", exercise)
+        answers = re.findall("<li lang=[^>]*>(.*)\\.</li>", answers)
+        for at, (question, answer) in enumerate(zip(questions, answers, strict=True)):
+            used = set(re.sub("</?b>", "", answer).split())
+            assert used - known == set(re.findall(">([^<>]*)</b> = ", question)), question
+            assert not any(gap in shown for gap in re.findall("<b>(.*)</b>", answer)), answer
+            point = grammar_of[int(re.search(r"This is sentence (\d+)", question)[1])]
+            assert point in known, question
+            sentences[f"{number} no. {at + 1}"] = used | {point}
+
+    reviews = dict(re.findall("<li><bdi>(.*)</bdi>: (.*)</li>", key))
+    ages = [age for age in (1, 3, 7, 15, 31, 63) if age <= lesson]
+    assert set(reviews) == {topic for age in ages for topic in taught_in(lesson - age, g)}
+    missing = {topic for topic, place in reviews.items() if place == "<b>missing</b>"}
+    assert all(topic in sentences[reviews[topic]] for topic in set(reviews) - missing)
+    return missing
+
+
 for g in range(GROUPS):
+    with open(f"out/g{g}-workbook.html", encoding="utf-8") as page:
+        workbook = page.read()
     with open(f"out/g{g}-key.html", encoding="utf-8") as page:
         key = page.read()
     assert key.count("<h2>") == LESSONS
@@ -45,3 +84,10 @@ for g in range(GROUPS):
     with open("out/requests.csv", encoding="utf-8-sig") as sheet:
         rows = [row for row in csv.DictReader(sheet) if row["group"] == f"g{g}"]
     assert key.count("<b>missing</b>") == sum(row["needed for"] == "review" for row in rows)
+
+    known = set()
+    for lesson, (page, answers) in enumerate(side_by_side(workbook, key, "<h2>")):
+        known |= taught_in(lesson, g)
+        listed = [row for row in rows if row["lesson"] == str(lesson + 1)]
+        requested = {row["topic"] for row in listed if row["needed for"] == "review"}
+        assert check_lesson(page, answers, lesson, g, known) == requested
