@@ -78,3 +78,12 @@ test "each group can have files of its own" {
   expect errors_in("groups: buyers, Buyers")[0]
     == "outline.txt:1: the group \"Buyers\" is listed twice"
 }
+
+test "a negative number of explained words is refused, since no sentence would do" {
+  expect errors_in(header + "explained words per sentence: -1\nlesson: One")
+    == ["outline.txt:3: expected a whole number, 0 or more"]
+}
+
+test "a label is read however its spaces were typed" {
+  expect errors_in(header + "lesson: One\nwords\u{a0}for  buyers: Preis") == []
+}
