@@ -58,3 +58,24 @@ test "a workbook shares its edition with its key, and a changed answer makes a n
 test "a changed question makes a new edition, even if its answer is the same" {
   expect edition(pages_for(["Motor!|Engine!|"]).key) != edition(pages_for(["Motor!|Drive!|"]).key)
 }
+
+const hebrew: List<Text> = ["גרה", "כאן", "אוהבת"]
+
+fn pages_of(names: Str, words: [Text], rows: [Text]) -> Pages {
+  material = course.read(course.Files {
+    outline: "title: T\ngroups: a\nnames: {names}\nlesson:\nwords: {words.join(", ")}\nlesson:",
+    words: "word|meaning\n" + words.map(word => "{word}|x\n").join(""),
+    sentences: "sentence|translation|grammar\n{rows.join("\n")}",
+  })
+
+  expect material.warnings == []
+  render(material, workbook.plan(material, "a"))
+}
+
+test "a Hebrew sentence runs from right to left, even if it starts with a Latin name" {
+  pages = pages_of("Anna, Paul", hebrew, ["Anna אוהבת Paul.|Anna loves Paul.|"])
+  expect pages.key.contains("dir='rtl'>Anna <b>אוהבת</b> Paul.")
+
+  // Without the mark, both names and the gap would be one run, from left to right.
+  expect pages.workbook.contains("dir='rtl'>Anna \u{200f}<span class='gap'></span> Paul.")
+}
