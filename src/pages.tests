@@ -1,3 +1,5 @@
+import random
+import unicode
 import ./samples
 
 fn pages_for(sentences: [Str]) -> Pages {
@@ -63,7 +65,8 @@ const hebrew: List<Text> = ["גרה", "כאן", "אוהבת"]
 
 fn pages_of(names: Str, words: [Text], rows: [Text]) -> Pages {
   material = course.read(course.Files {
-    outline: "title: T\ngroups: a\nnames: {names}\nlesson:\nwords: {words.join(", ")}\nlesson:",
+    outline: "title: T\ngroups: a\nnames: {names}\nsentences per new topic: 9\n"
+      + "lesson:\nwords: {words.join(", ")}",
     words: "word|meaning\n" + words.map(word => "{word}|x\n").join(""),
     sentences: "sentence|translation|grammar\n{rows.join("\n")}",
   })
@@ -78,4 +81,59 @@ test "a Hebrew sentence runs from right to left, even if it starts with a Latin 
 
   // Without the mark, both names and the gap would be one run, from left to right.
   expect pages.workbook.contains("dir='rtl'>Anna \u{200f}<span class='gap'></span> Paul.")
+}
+
+// Five words in each script: three to learn, a name, and one for translations.
+table Script | words: Str                   | runs: Str {
+  latin      | "wohnt hier liebt Anna home" | "ltr"
+  chinese    | "住 这里 爱 安娜 家"         | "ltr"
+  hebrew     | "גרה כאן אוהבת דנה בית"      | "rtl"
+  arabic     | "تسكن هنا تحب ليلى بيت"      | "rtl"
+}
+
+fn Script.word(self, at: Int) -> Text { @words.split(' ').list()[at] }
+
+// The way that a browser runs each element with this start. With "auto", its first letter decides.
+fn directions(page: Str, start: Str) -> List<Text> {
+  page.split_text(start).list()[1..].map(element => {
+    (some(stated), some(content)) =
+      (element.cut_text("dir='").1, element.cut('>').1) else panic("an element with no direction")
+    if not stated.starts_with("auto") { return copy stated.cut('\'').0 }
+    shown = ">{content}".split('<').map(part => part.cut('>').1 else "").join("")
+    first = shown.char_list().first_where(unicode.is_letter) else panic("no letters")
+    if unicode.script(first) is :hebrew | :arabic { "rtl" } else { "ltr" }
+  })
+}
+
+test "sentences and translations run their languages' ways, wherever a foreign name is" (
+  learned: Script,
+  spoken: Script,
+  foreign: Script,
+  seed: u32,
+) {
+  var rng = random.new(seed), rows = List<Text>()
+  words = List.filled_by(3, at => learned.word(at))
+  name = foreign.word(3)
+  for number in 0..9 {
+    var sentence = copy words, translation: List<Text> = [spoken.word(4)]
+    if number % 3 == 0 {
+      sentence.insert(rng.below(4), name)
+      translation.insert(rng.below(2), name)
+    }
+
+    rows.push("{sentence.join(" ")} {number}|{translation.join(" ")}|")
+  }
+
+  rng.shuffle(edit rows)
+  pages = pages_of(name, words, rows)
+  for (page, start, script) in [
+    (pages.workbook[..], "<p lang=", learned),
+    (pages.key[..], "<li lang=", learned),
+    (pages.workbook[..], "<p class='cue' ", spoken),
+  ] {
+    expect Set.of(directions(page, start)) == Set.of([copy script.runs])
+  }
+
+  translated = pages.workbook.replace("<li><p dir=", "<translate dir=")
+  expect Set.of(directions(translated, "<translate ")) == Set.of([copy spoken.runs])
 }
