@@ -19,6 +19,7 @@ The spec is a brief, so these were decided here. The owner may want another answ
 
 ## Other rules that a user would notice
 - Headings and instructions are in English, whatever language the translations are in.
+- A sentence, translation or meaning that mixes directions, such as Hebrew with a Latin name, runs from right to left if most of the bank's sentences, or translations, have right-to-left letters.
 - A lesson's exercises may use what that lesson teaches.
 - If a group is given a topic in two lessons, the first teaches it, and the second listing is ignored.
 - Capitals tell words apart, as with "Sie" and "sie". A sentence's first word may match either way, and needs a tag if both are listed.

@@ -3,6 +3,7 @@ import codec
 import markup
 import sha256
 import ./course { Course }
+import ./direction { Direction }
 import ./exercise { Exercise, questions_on }
 import ./outline { Topic }
 import ./question { Question }
@@ -12,18 +13,29 @@ const style: Html = embed "style.html"
 
 pub data Pages { workbook: Text, key: Text }
 
+// The code of the language that's being learned, and the ways that it and the translations run.
+data Languages { code: Text, learned: Direction, spoken: Direction }
+
+fn Languages.new(course: Course) -> Languages {
+  sentences = course.bank.sentences
+  Languages {
+    code: course.outline.language,
+    learned: direction.of_language(sentences.map(sentence => sentence.text())),
+    spoken: direction.of_language(sentences.map(sentence => sentence.translation)),
+  }
+}
+
 // Both show the same edition, so that a tutor can tell which key goes with a printed workbook.
 pub fn render(course: Course, book: Workbook) -> Pages {
-  language = course.outline.language
+  languages = Languages(course)
   var lessons = List<Html>(), answers = List<Html>()
   for at, chapter in book.chapters {
     title = if chapter.title.is_empty() { "" } else { ": {chapter.title}" }
     heading: Html = "<h2>Lesson {at + 1}{title}</h2>\n"
-    exercises = exercises_html(chapter, language)
-    lessons.push(
-      "<section class='lesson'>{heading}{new_topics(course, chapter)}{exercises}</section>\n"
-    )
-    keys = chapter.exercises.map(each_exercise => exercise_key(each_exercise, language))
+    exercises = exercises_html(chapter, languages)
+    topics = new_topics(course, chapter, languages)
+    lessons.push("<section class='lesson'>{heading}{topics}{exercises}</section>\n")
+    keys = chapter.exercises.map(each_exercise => exercise_key(each_exercise, languages))
     answers.push("<section class='lesson'>{heading}{keys}{reviews(chapter)}</section>\n")
   }
 
@@ -52,12 +64,11 @@ fn document(course: Course, subtitle: Str, body: Html) -> Text {
   page.into_text()
 }
 
-fn new_topics(course: Course, chapter: Chapter) -> Html {
+fn new_topics(course: Course, chapter: Chapter, languages: Languages) -> Html {
   var words = List<Html>(), grammar = List<Html>()
   for need in chapter.needs.filter(each_need => each_need.purpose == :practice) {
     match need.topic {
-      :word(word) =>
-        words.push("<li>{definition(word, course.meaning(word), course.outline.language)}</li>\n")
+      :word(word) => words.push("<li>{definition(word, course.meaning(word), languages)}</li>\n")
       :grammar(point) => grammar.push("<li>{point}</li>\n")
     }
   }
@@ -69,45 +80,52 @@ fn topic_list(heading: Str, items: [Html]) -> Html {
   if items.is_empty() { "" } else { "<h3>{heading}</h3>\n<ul class='topics'>\n{items}</ul>\n" }
 }
 
-fn definition(word: Str, meaning: Str, language: Str) -> Html {
-  "<b lang='{language}' dir='auto'>{word}</b> = <bdi>{meaning}</bdi>"
+fn definition(word: Str, meaning: Str, languages: Languages) -> Html {
+  word_dir = direction.of_text(word, languages.learned).name
+  meaning_dir = direction.of_text(meaning, languages.spoken).name
+  "<b lang='{languages.code}' dir='{word_dir}'>{word}</b> = <bdi dir='{meaning_dir}'>{meaning}</bdi>"
 }
 
-fn exercises_html(chapter: Chapter, language: Str) -> Html {
+fn exercises_html(chapter: Chapter, languages: Languages) -> Html {
   if chapter.exercises.is_empty() { return "<h3>This lesson has no exercises.</h3>\n" }
-  Html.join(chapter.exercises.map(exercise => exercise_html(exercise, language)))
+  Html.join(chapter.exercises.map(exercise => exercise_html(exercise, languages)))
 }
 
-fn exercise_html(exercise: Exercise, language: Str) -> Html {
-  questions = exercise.questions.map(asked => question_html(asked, language))
+fn exercise_html(exercise: Exercise, languages: Languages) -> Html {
+  questions = exercise.questions.map(asked => question_html(asked, languages))
   "<section class='exercise'><h3>{exercise.heading}</h3>\n<ol>\n{questions}</ol></section>\n"
 }
 
 // This mustn't show any text but what `printed` in exercise.stet has searched for gaps' answers.
-fn question_html(asked: Question, language: Str) -> Html {
+fn question_html(asked: Question, languages: Languages) -> Html {
+  sentence = asked.card.sentence.text()
   translation = asked.card.sentence.translation
-  cue: Html = "<p class='cue' dir='auto'>{translation}</p>"
+  dir = direction.of_text(sentence, languages.learned)
+  cue_dir = direction.of_text(translation, languages.spoken)
+  cue: Html = "<p class='cue' dir='{cue_dir.name}'>{translation}</p>"
   line: Html = "<div class='line'></div>"
   var glosses = List<Html>()
   for gloss in asked.card.glosses {
-    glosses.push("<p class='gloss'>{definition(gloss.word, gloss.meaning, language)}</p>")
+    glosses.push("<p class='gloss'>{definition(gloss.word, gloss.meaning, languages)}</p>")
   }
 
   match asked.task {
     :gap(before, _, after) => {
-      prompt: Html = "{before}<span class='gap'></span>{after}"
-      "<li><p lang='{language}' dir='auto'>{prompt}</p>{cue}{glosses}</li>\n"
+      // Without a mark, foreign names on both sides of the gap would join up and swap places.
+      mark = if direction.is_mixed(sentence) { dir.mark } else { "" }
+      prompt: Html = "{before}{mark}<span class='gap'></span>{after}"
+      "<li><p lang='{languages.code}' dir='{dir.name}'>{prompt}</p>{cue}{glosses}</li>\n"
     }
     :ordering(tiles) => {
       var prompt = List<Html>()
       for tile in tiles { prompt.push("<span class='tile'>{tile}</span> ") }
-      "<li><p lang='{language}' dir='auto'>{prompt}</p>{cue}{glosses}{line}</li>\n"
+      "<li><p lang='{languages.code}' dir='{dir.name}'>{prompt}</p>{cue}{glosses}{line}</li>\n"
     }
-    :translation => "<li><p dir='auto'>{translation}</p>{glosses}{line}</li>\n"
+    :translation => "<li><p dir='{cue_dir.name}'>{translation}</p>{glosses}{line}</li>\n"
   }
 }
 
-fn exercise_key(exercise: Exercise, language: Str) -> Html {
+fn exercise_key(exercise: Exercise, languages: Languages) -> Html {
   var answers = List<Html>()
   for asked in exercise.questions {
     answer: Html = match asked.task {
@@ -115,7 +133,8 @@ fn exercise_key(exercise: Exercise, language: Str) -> Html {
       :ordering(_) | :translation => "{asked.answer()}"
     }
 
-    answers.push("<li lang='{language}' dir='auto'>{answer}</li>\n")
+    dir = direction.of_text(asked.card.sentence.text(), languages.learned)
+    answers.push("<li lang='{languages.code}' dir='{dir.name}'>{answer}</li>\n")
   }
 
   "<section class='exercise'><h3>{exercise.heading}</h3>\n<ol>\n{answers}</ol></section>\n"

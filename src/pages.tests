@@ -1,5 +1,4 @@
 import random
-import unicode
 import ./samples
 
 fn pages_for(sentences: [Str]) -> Pages {
@@ -14,9 +13,10 @@ fn edition(page: Str) -> Text? { (try page.cut_text("edition ").1).first_bytes(6
 
 test "the workbook has the gap and its explanation, and only the key has the answer" {
   pages = pages_for(["[Motoren=Motor] laufen.|Engines <run>.|present"])
-  gap = "<li><p lang='de' dir='auto'><span class='gap'></span> laufen.</p>"
-  cue = "<p class='cue' dir='auto'>Engines &lt;run&gt;.</p>"
-  gloss = "<p class='gloss'><b lang='de' dir='auto'>laufen</b> = <bdi>to run</bdi></p></li>"
+  gap = "<li><p lang='de' dir='ltr'><span class='gap'></span> laufen.</p>"
+  cue = "<p class='cue' dir='ltr'>Engines &lt;run&gt;.</p>"
+  gloss =
+    "<p class='gloss'><b lang='de' dir='ltr'>laufen</b> = <bdi dir='ltr'>to run</bdi></p></li>"
   expect pages.workbook.contains(gap + cue + gloss)
   expect not pages.workbook.contains("Motoren")
   expect pages.key.contains("<b>Motoren</b> laufen.")
@@ -25,7 +25,8 @@ test "the workbook has the gap and its explanation, and only the key has the ans
 test "a lesson starts with what it teaches" {
   page = pages_for([]).workbook
   expect page.contains("<h2>Lesson 1: Q&amp;A</h2>\n<h3>New words</h3>")
-  expect page.contains("Preis</b> = <bdi>price</bdi>") and page.contains("<li>present</li>")
+  expect page.contains("Preis</b> = <bdi dir='ltr'>price</bdi>")
+    and page.contains("<li>present</li>")
   expect page.count("New words") == 1
 }
 
@@ -93,15 +94,11 @@ table Script | words: Str                   | runs: Str {
 
 fn Script.word(self, at: Int) -> Text { @words.split(' ').list()[at] }
 
-// The way that a browser runs each element with this start. With "auto", its first letter decides.
+// The direction that's given for each element with this start.
 fn directions(page: Str, start: Str) -> List<Text> {
   page.split_text(start).list()[1..].map(element => {
-    (some(stated), some(content)) =
-      (element.cut_text("dir='").1, element.cut('>').1) else panic("an element with no direction")
-    if not stated.starts_with("auto") { return copy stated.cut('\'').0 }
-    shown = ">{content}".split('<').map(part => part.cut('>').1 else "").join("")
-    first = shown.char_list().first_where(unicode.is_letter) else panic("no letters")
-    if unicode.script(first) is :hebrew | :arabic { "rtl" } else { "ltr" }
+    stated = element.cut('>').0.cut_text("dir='").1 else panic("an element with no direction")
+    copy stated.cut('\'').0
   })
 }
 
@@ -136,4 +133,10 @@ test "sentences and translations run their languages' ways, wherever a foreign n
 
   translated = pages.workbook.replace("<li><p dir=", "<translate dir=")
   expect Set.of(directions(translated, "<translate ")) == Set.of([copy spoken.runs])
+}
+
+test "a word and its meaning each run their own language's way" {
+  languages = Languages { code: "he", learned: :rtl, spoken: :ltr }
+  expect definition("USB כבל", "כבל USB cable", languages).text()
+    == "<b lang='he' dir='rtl'>USB כבל</b> = <bdi dir='ltr'>כבל USB cable</bdi>"
 }

@@ -137,7 +137,7 @@ fn listed(html: Str, heading: Str) -> List<Text> {
 // Returns the sentences that an exercise asks about.
 fn Model.check_exercise(self, page: Str, key: Str, group: Text, lesson: Int) -> List<Entry> {
   questions = parts(page, "<li>", "</li>")
-  answers = parts(key, "dir='auto'>", "</li>")
+  answers = parts(key, "dir='ltr'>", "</li>")
   expect questions.size == answers.size and not questions.is_empty()
 
   // Only the heading is outside the questions, which the page and the key number in the same way.
