@@ -36,6 +36,10 @@ test "a question can't give away its own answer" {
   expect accepted(["[Hotel=Motor] hier.|Hotel here.|"]) == [false]
 }
 
+test "nor can a translation that only spaces the answer differently" {
+  expect accepted(["[Callcenter=Motor] hier.|The call center is here.|"]) == [false]
+}
+
 test "nor can an explanation, the heading or a question's number" {
   expect accepted(["[Pump=Motor] [P=Pumpe].|x|"]) == [false]
   expect accepted(["[Run=Motor] [läuft=laufen].|x|"]) == [false]
