@@ -30,6 +30,31 @@ test is_printed_in {
   "Maschine", "the machine"         => false
 }
 
+table Joint  | text: Str {
+  nothing    | ""
+  space      | " "
+  hyphen     | "-"
+  apostrophe | "’"
+  dash       | " – "
+}
+
+fn joined(joints: (Joint, Joint)) -> Text { "Online{joints.0.text}check{joints.1.text}in" }
+
+test "an answer is found however its parts are joined, in it and in the text" (
+  in_answer: (Joint, Joint),
+  in_text: (Joint, Joint),
+) {
+  text = each("", "The ", "(self-") + joined(in_text) + each("", "s are here.", " desk")
+  expect is_printed_in(joined(in_answer), text)
+  expect not is_printed_in(joined(in_answer), text.replace("check", "cheque"))
+}
+
+test "an answer is found inside a longer word, however its own parts are joined" (
+  in_answer: (Joint, Joint),
+) {
+  expect is_printed_in(joined(in_answer), "die Kundenonlinecheckins")
+}
+
 test "a question can't give away its own answer" {
   expect accepted(["Motor hier.|Engine here.|"]) == [true]
   expect accepted(["Motor, Motor!|Engine, engine!|"]) == [false]
