@@ -3,7 +3,7 @@
 ## Open questions
 The spec is a brief, so these were decided here. The owner may want another answer.
 
-- **What counts as printing a gap's answer?** The strictest reading: its letters appear anywhere in the exercise, even inside a longer word, in an English line or in the heading, whatever their case, accents and punctuation, as with "E-Mail" and "email". So very short words are seldom gaps, and get practiced in the other exercises.
+- **What counts as printing a gap's answer?** The strictest reading: its letters appear anywhere in the exercise, even inside a longer word, in an English line or in the heading, whatever their case, accents and punctuation, as with "E-Mail" and "email". They may run on over spaces from the start of a word, as with "Callcenter" and "call center". So very short words are seldom gaps, and get practiced in the other exercises.
 - **What is a page?** The workbooks are HTML, and the paper isn't known. So an untaught word is explained under every question that uses it, and the question is kept in one piece when it's printed.
 - **How wide are the intervals?** They double, and are counted in lessons: reviews fall 1, 3, 7, 15, … lessons after the teaching. Grammar is reviewed as words are.
 - **Does a missing review move to the next lesson?** No. It's listed for the lesson where it fell due, and the later ones keep their places.

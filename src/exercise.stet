@@ -110,9 +110,30 @@ fn is_printed_in(answer: Str, text: Str) -> Bool {
   if text.contains(answer) { return true }
   wanted = fold(answer)
   shown = fold(text)
+  parts = parts_of(shown)
+  letters = parts_of(wanted).join("")
+  if not parts.join("").contains(letters) { return false }
+  if is_spelled_by(parts, letters) { return true }
   [" ", ""].any(
     mark => input.tidy(shown.replace("-", mark)).contains(input.tidy(wanted.replace("-", mark)))
   )
+}
+
+fn parts_of(folded: Str) -> List<Text> {
+  input.tidy(folded.replace("-", " ")).split(' ').map(part => copy part)
+}
+
+// The letters may run on from the start of a word, as "Callcenter" does in "call centers". From
+// the middle of one it's only chance, as with "ist" in "this time".
+fn is_spelled_by(parts: [Text], letters: Str) -> Bool {
+  run_together = parts.join("")
+  var rest = run_together[..]
+  for part in parts {
+    if part.contains(letters) or rest.starts_with(letters) { return true }
+    rest = rest.trim_prefix(part)
+  }
+
+  false
 }
 
 // Drops the differences that wouldn't stop a learner from copying: case, accents, vowel points and
