@@ -1,6 +1,7 @@
 fn vocabulary() -> Vocabulary {
   words = input.split_list(
-    "der, Maschine, laufen, zu, sie, Sie, morgen, guten Tag, E-Mail, Koch, 我, 是, ışık"
+    "der, Maschine, laufen, zu, sie, Sie, morgen, guten Tag, E-Mail, Koch, 我, 是, ışık, "
+      + "Nr., Art., Art"
   )
   Vocabulary {
     meanings: Map.of(words, word => (word, "a meaning")),
@@ -41,6 +42,11 @@ test "a word that can't be identified is refused" {
 
   expect tags("[zur=zu+die]") == "\"die\" isn't in the word list or among the names"
   expect tags("Sie laufen") == "\"Sie\" needs a tag: [Sie=Sie] or [Sie=sie]"
+}
+
+test "an abbreviation needs no tag, and isn't taken for the word without its full stop" {
+  expect tags("Nr. 5") == "Nr.=Nr. 5="
+  expect tags("der Art. 5") == "\"Art.\" needs a tag: [Art.] or [Art]."
 }
 
 test "brackets have to pair up" {
