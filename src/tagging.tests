@@ -77,3 +77,29 @@ test "any text is split or refused, with no letter left untagged" (text: Text) {
   pieces = parse(text, vocabulary()) catch _ { return }
   expect pieces.all(piece => piece.role != :between or not has_letter(piece.text))
 }
+
+table Marks  | text: Str {
+  nothing    | ""
+  full_stop  | "."
+  apostrophe | "’"
+  hyphen     | "-"
+  several    | "?!"
+}
+
+test "a listed word is read as itself, whatever punctuation it has, or is next to" (
+  own: (Marks, Marks),
+  around: (Marks, Marks),
+) {
+  letters = each("po", "z.B")
+  word = "{own.0.text}{letters}{own.1.text}"
+  sentence = "1 {around.0.text}{word}{around.1.text} 2"
+  var listed = Vocabulary { meanings: Map.of_pairs([(word, "a meaning")]), names: Set() }
+  pieces = parse(sentence, listed)
+  expect pieces.flat_map(piece => piece.words()) == [word] and join(pieces) == sentence
+
+  // Where it could be either of two words, only the tutor can say which.
+  if word != letters {
+    listed.meanings[letters] = "another meaning"
+    expect parse(sentence, listed) fails BadSentence { .. }
+  }
+}
