@@ -39,7 +39,7 @@ type Token = between(Text) | word(text: Text, tag: Text?)
 
 pub fn parse(tagged: Str, vocabulary: Vocabulary) -> List<Piece> {
   var pieces = List<Piece>(), is_at_start = true
-  for token in tokens(tagged) {
+  for token in tokens(tagged, vocabulary) {
     match token {
       :between(text) => {
         pieces.push(Piece { text, role: :between, loose: text })
@@ -62,12 +62,12 @@ pub fn parse(tagged: Str, vocabulary: Vocabulary) -> List<Piece> {
   pieces
 }
 
-fn tokens(tagged: Str) -> List<Token> {
+fn tokens(tagged: Str, vocabulary: Vocabulary) -> List<Token> {
   var found = List<Token>(), rest = tagged
   loop {
     (outside, after_bracket) = rest.cut('[')
     if outside.has(']') { fail BadSentence { message: "a ] has no [" } }
-    add_untagged(edit found, outside)
+    add_untagged(edit found, outside, vocabulary)
     opened = after_bracket else return found
     (inside, closed) = opened.cut(']')
     if inside.has('[') { fail BadSentence { message: "a [ has no ]" } }
@@ -79,16 +79,45 @@ fn tokens(tagged: Str) -> List<Token> {
 }
 
 // Punctuation inside a word, as in "E-Mail" or "12,50", is part of it.
-fn add_untagged(edit found: List<Token>, text: Str) {
+fn add_untagged(edit found: List<Token>, text: Str, vocabulary: Vocabulary) {
   var rest = text
   while not rest.is_empty() {
-    (between, from_word) = unicode.split_prefix_where(rest, c => c.is_space() or is_punctuation(c))
-    if not between.is_empty() { found.push(:between(between)) }
+    (gap, from_word) = unicode.split_prefix_where(rest, c => c.is_space() or is_punctuation(c))
+    (_, lead) = unicode.split_suffix_where(gap, is_punctuation)
     (chunk, _) = unicode.split_prefix_where(from_word, c => not c.is_space())
-    (word, _) = unicode.split_suffix_where(chunk, is_punctuation)
-    if not word.is_empty() { found.push(:word(word, none)) }
-    rest = from_word.trim_prefix(word)
+    (bare, trail) = unicode.split_suffix_where(chunk, is_punctuation)
+    (own_lead, own_trail) = vocabulary.own_marks(lead, bare, trail)
+    between = gap.trim_suffix(own_lead)
+    if not between.is_empty() { found.push(:between(between)) }
+    if not bare.is_empty() { found.push(:word("{own_lead}{bare}{own_trail}", none)) }
+    rest = from_word.trim_prefix(bare).trim_prefix(own_trail)
   }
+}
+
+// Punctuation at a word's ends is only part of it if it's listed that way, as "Nr." may be.
+fn Vocabulary.own_marks(self, lead: Str, bare: Str, trail: Str) -> (Text, Text) {
+  if bare.is_empty() { return ("", "") }
+  var own: (Text, Text) = ("", ""), readings = List<Text>()
+  for start in cuts(lead) {
+    for end in cuts(trail).reversed() {
+      word = "{lead[start..]}{bare}{trail[..end]}"
+      if @has(word) or @has(lower_first(word)) or (word == bare and not has_letter(bare)) {
+        own = (lead[start..], trail[..end])
+        readings.push("{lead[..start]}[{word}]{trail[end..]}")
+      }
+    }
+  }
+
+  if readings.size > 1 {
+    fail BadSentence { message: "\"{lead}{bare}{trail}\" needs a tag: {readings.join(" or ")}" }
+  }
+
+  own
+}
+
+// Each place where the text can be cut, including its ends.
+fn cuts(text: Str) -> List<Size> {
+  unicode.char_indices(text).map(((at, _)) => at) + [text.size]
 }
 
 // Unicode calls % and its like punctuation, but they're read aloud.
