@@ -47,3 +47,9 @@ test "an ordering never spells its sentence, even with its words swapped" (seed:
     expect tiles.join("").replace(" ", "") != "谢谢谢先生"
   }
 }
+
+// Thai and Khmer are typed with a zero-width space between words.
+test "an ordering has no blank tiles" {
+  card = sample_card("[ฉัน=der]\u{200b}[กิน=Motor]\u{200b}[ข้าว=hier]|x|")
+  expect tiles_of(card.sentence) == ["ฉัน", "กิน", "ข้าว"]
+}
