@@ -103,3 +103,19 @@ test "a listed word is read as itself, whatever punctuation it has, or is next t
     expect parse(sentence, listed) fails BadSentence { .. }
   }
 }
+
+// Direction marks, joiners, a soft hyphen, a variation selector, a stray control and so on.
+const invisible = "\u{200b}\u{200c}\u{200d}\u{200e}\u{200f}\u{61c}\u{202b}\u{202c}\u{2060}\u{2067}"
+  + "\u{feff}\u{ad}\u{180e}\u{fe0f}\u{e0001}\u{1}\u{7f}"
+
+test "a character that can't be seen changes no word that it stands beside" {
+  var parts =
+    "„|Morgen| |[die=der]|[Maschine]|,| |Nr.| |12| |Anna|.|“".split('|').map(it => copy it)
+  plain = tags(parts.join(""))
+  expect plain == "Morgen=morgen die=der Maschine=Maschine Nr.=Nr. 12= Anna="
+
+  unseen = "{each(invisible.char_list())}"
+  parts.insert(each(0..=parts.size), unseen)
+  expect tags(parts.join("")) == plain
+  expect tags("[{unseen}]") == "[{unseen}] has no word"
+}
