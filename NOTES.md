@@ -24,6 +24,7 @@ The spec is a brief, so these were decided here. The owner may want another answ
 - If a group is given a topic in two lessons, the first teaches it, and the second listing is ignored.
 - Capitals tell words apart, as with "Sie" and "sie". A sentence's first word may match either way, and needs a tag if both are listed.
 - Punctuation at a word's ends is part of it if it's listed that way, as with "Nr.". If it's listed both with and without, as with "Art." and "Art", it needs brackets wherever it could be either.
+- An invisible character beside a word, such as a zero-width space or a direction mark, counts as punctuation.
 - A name that's also in words.csv counts as a word, and has to be taught or explained.
 - A review takes one sentence, which may serve several topics. A lesson has no limit on its length.
 - Sentences with fewer words to explain are chosen first, then those that the group has seen least, then those that meet the most needs.

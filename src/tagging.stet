@@ -6,7 +6,7 @@ import unicode
 import ./input
 
 pub type Role =
-  | between            // spaces and punctuation
+  | between            // spaces, punctuation and invisible characters
   | free               // a name or a figure, which needs no teaching
   | words(List<Text>)  // dictionary forms, of which a contraction has several
 
@@ -73,7 +73,10 @@ fn tokens(tagged: Str, vocabulary: Vocabulary) -> List<Token> {
     if inside.has('[') { fail BadSentence { message: "a [ has no ]" } }
     rest = closed else fail BadSentence { message: "a [ has no ]" }
     (text, tag) = inside.cut('=')
-    if text.is_blank() { fail BadSentence { message: "[{inside}] has no word" } }
+    if text.char_list().all(c => c.is_space() or is_invisible(c)) {
+      fail BadSentence { message: "[{inside}] has no word" }
+    }
+
     found.push(:word(input.tidy(text), tag.map(forms => input.tidy(forms))))
   }
 }
@@ -82,10 +85,10 @@ fn tokens(tagged: Str, vocabulary: Vocabulary) -> List<Token> {
 fn add_untagged(edit found: List<Token>, text: Str, vocabulary: Vocabulary) {
   var rest = text
   while not rest.is_empty() {
-    (gap, from_word) = unicode.split_prefix_where(rest, c => c.is_space() or is_punctuation(c))
-    (_, lead) = unicode.split_suffix_where(gap, is_punctuation)
+    (gap, from_word) = unicode.split_prefix_where(rest, c => c.is_space() or is_silent(c))
+    (_, lead) = unicode.split_suffix_where(gap, is_silent)
     (chunk, _) = unicode.split_prefix_where(from_word, c => not c.is_space())
-    (bare, trail) = unicode.split_suffix_where(chunk, is_punctuation)
+    (bare, trail) = unicode.split_suffix_where(chunk, is_silent)
     (own_lead, own_trail) = vocabulary.own_marks(lead, bare, trail)
     between = gap.trim_suffix(own_lead)
     if not between.is_empty() { found.push(:between(between)) }
@@ -118,6 +121,15 @@ fn Vocabulary.own_marks(self, lead: Str, bare: Str, trail: Str) -> (Text, Text) 
 // Each place where the text can be cut, including its ends.
 fn cuts(text: Str) -> List<Size> {
   unicode.char_indices(text).map(((at, _)) => at) + [text.size]
+}
+
+fn is_silent(c: Char) -> Bool { is_punctuation(c) or is_invisible(c) }
+
+// Such as a zero-width space or a direction mark, which mustn't become a blank word.
+fn is_invisible(c: Char) -> Bool {
+  (unicode.is_default_ignorable(c) or unicode.category(c) == :control)
+    and not unicode.is_letter(c)
+    and not c.is_space()
 }
 
 // Unicode calls % and its like punctuation, but they're read aloud.
