@@ -49,6 +49,11 @@ test "an abbreviation needs no tag, and isn't taken for the word without its ful
   expect tags("der Art. 5") == "\"Art.\" needs a tag: [Art.] or [Art]."
 }
 
+// This is "the second morning", and not "the 2. Tomorrow".
+test "a noun after an ordinal isn't taken for the word without its capital" {
+  expect tags("der 2. Morgen") == "\"Morgen\" needs a tag: [Morgen=Morgen] or [Morgen=morgen]"
+}
+
 test "brackets have to pair up" {
   expect tags(each("[der", "[der [zu]")) == "a [ has no ]"
   expect tags("der] zu") == "a ] has no ["
