@@ -124,3 +124,30 @@ test "a character that can't be seen changes no word that it stands beside" {
   expect tags(parts.join("")) == plain
   expect tags("[{unseen}]") == "[{unseen}] has no word"
 }
+
+table Opening       | text: Str       | is_whole_sentence: Bool {
+  nothing           | ""              | true
+  statement         | "der Koch."     | true
+  question          | "der Koch?"     | true
+  figure_asked      | "der 12?"       | true
+  ends_in_euros     | "12 €."         | true
+  article           | "der"           | false
+  comma             | "Anna,"         | false
+  ordinal           | "der 2."        | false
+  first_ordinal     | "100."          | false
+  date              | "der 3.10."     | false
+  bracketed_ordinal | "der [2]."      | false
+  wide_ordinal      | "der ２."       | false
+  abbreviation      | "der Nr."       | false
+  bracketed_stop    | "der [Nr.=Nr.]" | false
+}
+
+test "a capital is only overlooked where a sentence surely starts" (openings: (Opening, Opening)) {
+  first = if openings.0.is_whole_sentence { openings.0 } else { Opening.nothing }
+  before = "{first.text} {openings.1.text} {each("", "„")}"
+  expect tags("{before}Morgen").ends_with("Morgen=morgen") == openings.1.is_whole_sentence
+
+  // A word that's listed as it stands, or has a tag, is always read.
+  expect tags("{before}Maschine").ends_with("Maschine=Maschine")
+  expect tags("{before}[Morgen=morgen]").ends_with("Morgen=morgen")
+}
