@@ -22,7 +22,7 @@ The spec is a brief, so these were decided here. The owner may want another answ
 - A sentence, translation or meaning that mixes directions, such as Hebrew with a Latin name, runs from right to left if most of the bank's sentences, or translations, have right-to-left letters.
 - A lesson's exercises may use what that lesson teaches.
 - If a group is given a topic in two lessons, the first teaches it, and the second listing is ignored.
-- Capitals tell words apart, as with "Sie" and "sie". A sentence's first word may match either way, and needs a tag if both are listed.
+- Capitals tell words apart, as with "Sie" and "sie". A sentence's first word may match either way, and needs a tag if both are listed. After a number and a full stop, as in "das 2. Treffen", it needs a tag to match without its capital. So does a Turkish word that starts with a dotless I.
 - Punctuation at a word's ends is part of it if it's listed that way, as with "Nr.". If it's listed both with and without, as with "Art." and "Art", it needs brackets wherever it could be either.
 - An invisible character beside a word, such as a zero-width space or a direction mark, counts as punctuation.
 - A name that's also in words.csv counts as a word, and has to be taught or explained.

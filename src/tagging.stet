@@ -37,24 +37,32 @@ pub data BadSentence { message: Text }
 
 type Token = between(Text) | word(text: Text, tag: Text?)
 
+// Whether a word starts a sentence. A full stop after a figure may only mark an ordinal.
+type Place = start | unclear | inside
+
 pub fn parse(tagged: Str, vocabulary: Vocabulary) -> List<Piece> {
-  var pieces = List<Piece>(), is_at_start = true
+  var pieces = List<Piece>(), place = Place.start
   for token in tokens(tagged, vocabulary) {
     match token {
       :between(text) => {
+        if text.starts_with(".") and pieces.last() is some(last) and is_number(last.text) {
+          place = :unclear
+        } else if text.char_list().any(c => c is '.' | '!' | '?' | '¡' | '¿') {
+          place = :start
+        }
+
         pieces.push(Piece { text, role: :between, loose: text })
-        if text.char_list().any(c => c is '.' | '!' | '?' | '¡' | '¿') { is_at_start = true }
       }
       :word(text, tag) => {
         role = if tag is some(forms) {
           vocabulary.role_of_tag(forms)
         } else {
-          vocabulary.role_of_untagged(text, is_at_start)
+          vocabulary.role_of_untagged(text, place)
         }
 
-        loose = if is_at_start { without_capital(text, role) } else { text }
+        loose = if place == :inside { text } else { without_capital(text, role) }
         pieces.push(Piece { text, role, loose })
-        is_at_start = false
+        place = :inside
       }
     }
   }
@@ -143,24 +151,28 @@ pub fn has_letter(text: Str) -> Bool {
   text.char_list().any(unicode.is_letter)
 }
 
+fn is_number(text: Str) -> Bool {
+  not has_letter(text) and text.char_list().last() is some(c) and unicode.is_digit(c)
+}
+
 fn Vocabulary.has(self, form: Str) -> Bool { @meanings.has(form) or @names.has(form) }
 
 fn Vocabulary.role_of_tag(self, tag: Str) -> Role {
   @role_of_forms(tag.split('+').map(form => input.tidy(form)))
 }
 
-fn Vocabulary.role_of_untagged(self, text: Str, is_at_start: Bool) -> Role {
+fn Vocabulary.role_of_untagged(self, text: Str, place: Place) -> Role {
   // A word only escapes being taught if it's a name, or has no letters.
   claim if succeeds and result is not :words(_) {
     not @meanings.has(text)
       and (@names.has(text)
-        or (is_at_start and @names.has(lower_first(text)))
+        or (place == :start and @names.has(lower_first(text)))
         or not has_letter(text))
   }
 
   lowered = lower_first(text)
-  if is_at_start and lowered != text and @has(lowered) {
-    if @has(text) {
+  if place != :inside and lowered != text and @has(lowered) {
+    if @has(text) or place == :unclear {
       fail BadSentence { message: "\"{text}\" needs a tag: [{text}={text}] or [{text}={lowered}]" }
     }
 

@@ -131,6 +131,7 @@ table Opening       | text: Str       | is_whole_sentence: Bool {
   question          | "der Koch?"     | true
   figure_asked      | "der 12?"       | true
   ends_in_euros     | "12 €."         | true
+  ends_in_percent   | "12%."          | true
   article           | "der"           | false
   comma             | "Anna,"         | false
   ordinal           | "der 2."        | false
