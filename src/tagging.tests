@@ -66,6 +66,20 @@ test "a loose word keeps only a capital of its own" {
     == ["läuft", "Anna", "Maschine", "ışık", "die"]
 }
 
+fn loose_word(tagged: Str, words: Str) -> Text {
+  listed = Vocabulary {
+    meanings: Map.of(input.split_list(words), word => (word, "a meaning")),
+    names: Set.of(input.split_list("Anna, Italie")),
+  }
+
+  parse(tagged, listed)[0].loose
+}
+
+test "a name or a noun keeps its capital, whatever else is in its tag" {
+  expect loose_word("[Anna's=Anna+be]", "be") == "Anna's"
+  expect loose_word("[Maschinen=die Maschine]", "die Maschine") == "Maschinen"
+}
+
 table Fragment | tagged: Str | printed: Str {
   word         | " zu "      | " zu "
   tagged_word  | "[die=der]" | "die"
