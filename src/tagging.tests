@@ -90,6 +90,7 @@ table Form          | inside: Str   | listed: Str {
   irregular         | "ist"         | "sein"
   name              | "Anna's"      | "Anna"
   acronym           | "TVs"         | "television"
+  prefixed          | "uThabo"      | "uThabo"
   elided            | "l'Italie"    | "le+Italie"
   phrase            | "guten Tag"   | "guten Tag"
   phrase_with_noun  | "die Dienste" | "der Dienst"
