@@ -38,7 +38,7 @@ with open("course/sentences.csv", "w", encoding="utf-8") as bank:
         grammar_of.append(f"point {lesson}")
         print(f"{' '.join(chosen)}.,This is sentence {number}.,point {lesson}", file=bank)
 
-subprocess.run([os.environ["PROGRAM"], "course", "out"], check=True, timeout=300)
+summary = subprocess.check_output([os.environ["PROGRAM"], "course", "out"], text=True, timeout=300)
 
 
 def taught_in(lesson, g):
@@ -84,6 +84,11 @@ for g in range(GROUPS):
     with open("out/requests.csv", encoding="utf-8-sig") as sheet:
         rows = [row for row in csv.DictReader(sheet) if row["group"] == f"g{g}"]
     assert key.count("<b>missing</b>") == sum(row["needed for"] == "review" for row in rows)
+    questions, due = key.count("<li lang="), key.count("<li><bdi>")
+    included = due - key.count("<b>missing</b>")
+    assert summary.splitlines()[g] == (
+        f"g{g}: {questions:,} questions, {included:,} of {due:,} reviews, {len(rows):,} requests"
+    ), summary
 
     known = set()
     for lesson, (page, answers) in enumerate(side_by_side(workbook, key, "<h2>")):
