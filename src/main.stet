@@ -69,7 +69,7 @@ fn summary(book: Workbook) -> Text {
   included = due - missing.count(shortfall => shortfall.need.purpose == :review)
   parts: List<Text> = [
     questions.with_noun("question", "questions"),
-    "{included} of {due.with_noun("review", "reviews")}",
+    "{included.with_commas()} of {due.with_noun("review", "reviews")}",
     missing.size.with_noun("request", "requests"),
   ]
   "{book.group}: {parts.join(", ")}"
