@@ -112,7 +112,7 @@ fn is_printed_in(answer: Str, text: Str) -> Bool {
   shown = fold(text)
   parts = parts_of(shown)
   letters = parts_of(wanted).join("")
-  if not parts.join("").contains(letters) { return false }
+  if not parts.join("").contains(letters) { return false }  // This only saves time.
   if is_spelled_by(parts, letters) { return true }
   [" ", ""].any(
     mark => input.tidy(shown.replace("-", mark)).contains(input.tidy(wanted.replace("-", mark)))

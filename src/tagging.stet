@@ -1,7 +1,8 @@
 // Splits a tagged sentence, such as "[Die=der] Maschine [läuft=laufen].", into pieces.
 //
 // A word without a tag is its own tag. So no word can slip into a workbook because the tutor forgot
-// to tag it: it's either in the word list, or the sentence is refused.
+// to tag it: it's either in the word list, or the sentence is refused. But a set phrase with no
+// brackets is read as its separate words.
 import text_search
 import unicode
 import ./input
@@ -95,12 +96,12 @@ fn tokens(tagged: Str, vocabulary: Vocabulary) -> List<Token> {
 fn add_untagged(edit found: List<Token>, text: Str, vocabulary: Vocabulary) {
   var rest = text
   while not rest.is_empty() {
-    (gap, from_word) = unicode.split_prefix_where(rest, c => c.is_space() or is_silent(c))
-    (_, lead) = unicode.split_suffix_where(gap, is_silent)
+    (before, from_word) = unicode.split_prefix_where(rest, c => c.is_space() or is_silent(c))
+    (_, lead) = unicode.split_suffix_where(before, is_silent)
     (chunk, _) = unicode.split_prefix_where(from_word, c => not c.is_space())
     (bare, trail) = unicode.split_suffix_where(chunk, is_silent)
     (own_lead, own_trail) = vocabulary.own_marks(lead, bare, trail)
-    between = gap.trim_suffix(own_lead)
+    between = before.trim_suffix(own_lead)
     if not between.is_empty() { found.push(:between(between)) }
     if not bare.is_empty() { found.push(:word("{own_lead}{bare}{own_trail}", none)) }
     rest = from_word.trim_prefix(bare).trim_prefix(own_trail)
@@ -133,6 +134,7 @@ fn cuts(text: Str) -> List<Size> {
   unicode.char_indices(text).map(((at, _)) => at) + [text.size]
 }
 
+// What's left off the ends of a word.
 fn is_silent(c: Char) -> Bool { is_punctuation(c) or is_invisible(c) }
 
 // Such as a zero-width space or a direction mark, which mustn't become a blank word.
