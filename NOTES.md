@@ -8,6 +8,10 @@ The spec is a brief, so these were decided here. The owner may want another answ
 - **How wide are the intervals?** They double, and are counted in lessons: reviews fall 1, 3, 7, 15, … lessons after the teaching. Grammar is reviewed as words are.
 - **Does a missing review move to the next lesson?** No. It's listed for the lesson where it fell due, and the later ones keep their places.
 - **Are names and numbers words?** The names that the outline lists, and figures such as 12 or €, need no teaching.
+- **What if a set phrase has no brackets?** It's read as its separate words, since they may be meant that way. So "We give up." can be set before "give up" is taught, with no warning. The program could warn, or insist on brackets.
+- **Are two readings of one sentence a repeat?** Yes. If "Sie kommen." is in the bank for both "you" and "they", the second is left out, and the tutor may be asked for a sentence on "sie". Both could be kept.
+- **Is a minus sign punctuation?** A typed hyphen is, so "-5" is "5" among words to put in order, unless it's written `[-5]`. It could be kept, but so would a dash before a number.
+- **May a course's file be a link to one outside its folder,** such as a shared bank? No, it's refused, so that a course can't make the program read other files.
 
 ## Rules that must always hold
 1. I'm never asked to use a word that my group hasn't been taught, unless it's explained right there, and never grammar that we haven't been taught.
