@@ -104,6 +104,76 @@ test "every sentence that's left out gets its warning" with scenarios {
   })
 }
 
+// Builds a course for buyers, from its outline's lessons and the rows of its two tables.
+fn build(lessons: Str, words: Str, sentences: Str) -> CommandResult {
+  write_file("course/outline.txt", "title: At Work\ngroups: buyers\n{lessons}")
+  write_file("course/words.csv", "word,meaning\n{words}")
+  write_file("course/sentences.csv", "sentence,translation,grammar\n{sentences}")
+  run_command("course out")
+}
+
+// The first lesson teaches `words`, and the second teaches "give up".
+fn build_give_up(words: Str, sentences: Str, settings: Str = "") -> CommandResult {
+  build(
+    "sentences per new topic: 1\n{settings}lesson: 1\nwords: {words}\nlesson: 2\nwords: give up",
+    "we,wir\nhe,er\nit,es\ngive,geben\nup,hinauf\ngive up,aufgeben",
+    sentences,
+  )
+}
+
+const give_up_warning =
+  "warning: sentences.csv:2: left out: \"give up\" needs brackets: [give up] or [give] [up]\n"
+
+test "a set phrase without brackets is left out, with a warning" with scenarios {
+  with_course(() => {
+    left_out = CommandResult {
+      stdout: "buyers: 0 questions, 0 of 3 reviews, 7 requests\n",
+      stderr: give_up_warning,
+    }
+
+    expect build_give_up("we, give, up", "We give up.,Wir geben auf.,") == left_out
+    expect build_give_up("he, give, up", "He [gives=give] up.,Er gibt auf.,") == left_out
+
+    bank = "Give up!,Gib auf!,\nWe give it up.,Wir geben es hinauf.,"
+    expect build_give_up("we, give, it, up", bank) == CommandResult {
+      stdout: "buyers: 2 questions, 4 of 4 reviews, 1 request\n",
+      stderr: give_up_warning,
+    }
+  })
+}
+
+test "a set phrase's words are read as they're bracketed" with scenarios {
+  with_course(() => {
+    no_explaining = "explained words per sentence: 0\n"
+    expect build_give_up("we, give, up", "We [give up].,Wir geben auf.,", no_explaining)
+      == CommandResult { stdout: "buyers: 1 question, 1 of 3 reviews, 5 requests\n" }
+    expect build_give_up("he, give, up", "He [gives=give] [up].,Er gibt nach oben.,")
+      == CommandResult { stdout: "buyers: 2 questions, 3 of 3 reviews, 1 request\n" }
+  })
+}
+
+test "punctuation only breaks a set phrase if it's between the words" with scenarios {
+  with_course(() => {
+    greeting = build(
+      "sentences per new topic: 1\nlesson: 1\nwords: hello, how, are, you",
+      "hello,hallo\nhow,wie\nare,sind\nyou,Sie\nHow are you?,Wie geht es Ihnen?",
+      `"Hello, how are you?","Hallo, wie geht es Ihnen?",`,
+    )
+    expect greeting == CommandResult {
+      stdout: "buyers: 0 questions, 0 of 0 reviews, 4 requests\n",
+      stderr: "warning: sentences.csv:2: left out: \"How are you?\" needs brackets: "
+        + "[How are you?] or [How] [are] [you]?\n",
+    }
+
+    answer = build(
+      "sentences per new topic: 1\nlesson: 1\nwords: no, problem, solved",
+      "no,nein\nproblem,Problem\nsolved,gelöst\nno problem,gern geschehen",
+      `"No, problem solved.","Nein, das ist erledigt.",`,
+    )
+    expect answer == CommandResult { stdout: "buyers: 1 question, 0 of 0 reviews, 0 requests\n" }
+  })
+}
+
 test "a mistake in the course exits with 1, and writes nothing" with scenarios {
   with_course(() => {
     write_file("course/outline.txt", small_outline + "title: U")
