@@ -1,0 +1,118 @@
+import random { Rng }
+import ./course { Course, Files }
+
+// The sentences start on line 2.
+fn course_with(entries: [Text], sentences: [Text]) -> Course {
+  course.read(Files {
+    outline: "title: T\ngroups: a\nlesson: One",
+    words: "word;meaning\n" + entries.map(entry => "{entry};a meaning\n").join(""),
+    sentences: "sentence;translation;grammar\n" + sentences.map(it => "{it};x;\n").join(""),
+  }) catch mistakes {
+    panic("{mistakes.errors[0].describe()}")
+  }
+}
+
+// There are so few that they often make a phrase.
+const some_words: List<Text> = ["give", "up", "on"]
+
+// What can stand before a word, and the punctuation that a reader sees in it.
+table Break | text: Str   | mark: Str {
+  space     | " "         | ""
+  unseen    | "\u{200f} " | ""
+  comma     | ", "        | ","
+  dash      | " – "       | "–"
+  full_stop | ". "        | "."
+}
+
+// A word that shares its brackets is in those of the word before it.
+type Brackets = missing | own | shared
+
+data Written { before: Break, spelled: Text, form: Text, brackets: Brackets }
+
+fn pick(edit rng: Rng, choices: [Text]) -> Text { choices[rng.below(choices.size)] }
+
+fn draw_untagged(edit rng: Rng) -> Written {
+  word = pick(edit rng, some_words)
+  spelled = if rng.chance(0.2) { word.upper_ascii() } else { word }
+  before = if rng.chance(0.6) { Break.space } else { Break.all[rng.below(Break.all.size)] }
+  Written { before, spelled, form: spelled, brackets: :missing }
+}
+
+fn draw_sentence(edit rng: Rng) -> List<Written> {
+  var sentence = List<Written>()
+  for _ in 0..=rng.below(5) {
+    var word = draw_untagged(edit rng)
+    if rng.chance(0.5) {
+      can_share = sentence.last() is some(last) and last.brackets != :missing
+      word.brackets = if can_share and rng.chance(0.5) { :shared } else { :own }
+      if rng.chance(0.3) { word.spelled.add("s") }
+      if rng.chance(0.3) { word.form = pick(edit rng, some_words) }
+    }
+
+    sentence.push(word)
+  }
+
+  sentence
+}
+
+fn typed(sentence: [Written]) -> Text {
+  var text = "", forms = List<Text>()
+  for at, word in sentence {
+    text.add("{word.before.text}{if word.brackets == :own { "[" } else { "" }}{word.spelled}")
+    if word.brackets == :missing { continue }
+    forms.push(word.form)
+    if sentence.get(at + 1)?.brackets == :shared { continue }
+    text.add(if forms == [word.spelled] { "]" } else { "={forms.join("+")}]" })
+    forms.clear()
+  }
+
+  text
+}
+
+fn stands_for(word: Written, wanted: Written) -> Bool {
+  [word.spelled, word.form].any(it => it.lower_ascii() == wanted.spelled.lower_ascii())
+}
+
+fn is_unclear(sentence: [Written], phrase: [Written]) -> Bool {
+  for start in 0..=sentence.size - phrase.size {
+    run = sentence[start..start + phrase.size]
+    var has_phrase = true
+    for at, word in run {
+      is_broken = at > 0 and word.before.mark != "" and word.before != phrase[at].before
+      if is_broken or not stands_for(word, phrase[at]) { has_phrase = false }
+    }
+
+    if has_phrase and run.any(word => word.brackets == :missing) { return true }
+  }
+
+  false
+}
+
+test "a sentence is left out just if it has a set phrase that isn't all in brackets" (seed: u32) {
+  var rng = random.new(seed), listed = Map<Text, List<Written>>()
+  for _ in 0..=rng.below(4) {
+    phrase = List.filled_by(2 + rng.below(2), _ => draw_untagged(edit rng))
+    listed["{typed(phrase).trim()}{pick(edit rng, ["", "?", " !"])}"] = phrase
+  }
+
+  // Each starts with its line's number, so that none is a repeat.
+  sentences = List.filled_by(30, _ => draw_sentence(edit rng))
+  found = course_with(
+    some_words + some_words.map(word => word.upper_ascii()) + listed.keys(),
+    List.filled_by(sentences.size, at => "{at + 2}{typed(sentences[at])}."),
+  )
+
+  for at, sentence in sentences {
+    unclear = listed.keys().filter(entry => is_unclear(sentence, listed[entry]))
+    kept = found.bank.sentences.filter(it => it.line == at + 2)
+    warnings = found.warnings.filter(it => it.line == at + 2)
+    expect warnings.size == min(unclear.size, 1) and kept.size == 1 - warnings.size
+    for warning in warnings {
+      expect listed.keys().filter(entry => warning.message.contains("\"{entry}\"")) == unclear
+    }
+
+    for read_as in kept {
+      expect read_as.pieces.flat_map(piece => piece.words()) == sentence.map(word => word.form)
+    }
+  }
+}
