@@ -8,7 +8,6 @@ The spec is a brief, so these were decided here. The owner may want another answ
 - **How wide are the intervals?** They double, and are counted in lessons: reviews fall 1, 3, 7, 15, … lessons after the teaching. Grammar is reviewed as words are.
 - **Does a missing review move to the next lesson?** No. It's listed for the lesson where it fell due, and the later ones keep their places.
 - **Are names and numbers words?** The names that the outline lists, and figures such as 12 or €, need no teaching.
-- **What if a set phrase has no brackets?** It's read as its separate words, since they may be meant that way. So "We give up." can be set before "give up" is taught, with no warning. The program could warn, or insist on brackets.
 - **Are two readings of one sentence a repeat?** Yes. If "Sie kommen." is in the bank for both "you" and "they", the second is left out, and the tutor may be asked for a sentence on "sie". Both could be kept.
 - **Is a minus sign punctuation?** A typed hyphen is, so "-5" is "5" among words to put in order, unless it's written `[-5]`. It could be kept, but so would a dash before a number.
 - **May a course's file be a link to one outside its folder,** such as a shared bank? No, it's refused, so that a course can't make the program read other files.
@@ -20,6 +19,7 @@ The spec is a brief, so these were decided here. The owner may want another answ
 4. What I've learned keeps coming back, and each wait is longer than the last.
 5. My tutor is only asked for a sentence when the bank has none left that would do.
 6. The key has the right answer to each of my questions, and words that I have to put in order aren't in order already.
+7. A listed set phrase whose words stand together is never read as separate words, unless my tutor has bracketed them that way.
 
 ## Other rules that a user would notice
 - Headings and instructions are in English, whatever language the translations are in.
@@ -28,7 +28,9 @@ The spec is a brief, so these were decided here. The owner may want another answ
 - If a group is given a topic in two lessons, the first teaches it, and the second listing is ignored.
 - Capitals tell words apart, as with "Sie" and "sie". A sentence's first word may match either way, and needs a tag if both are listed. After a number and a full stop, as in "das 2. Treffen", it needs a tag to match without its capital. So does a Turkish word that starts with a dotless I.
 - Punctuation at a word's ends is part of it if it's listed that way, as with "Nr.". If it's listed both with and without, as with "Art." and "Art", it needs brackets wherever it could be either.
-- An invisible character beside a word, such as a zero-width space or a direction mark, counts as punctuation.
+- An invisible character beside a word, such as a zero-width space or a direction mark, counts as punctuation, but doesn't break a set phrase.
+- A sentence that leaves out a set phrase's punctuation still has the phrase, as "Yes please" has "yes, please". A contraction stands for its words in their order, so `[I'm=I+be] sorry` has "be sorry".
+- A warning about set phrases names each one in the sentence that needs brackets, as words.csv spells it.
 - A name that's also in words.csv counts as a word, and has to be taught or explained.
 - A review takes one sentence, which may serve several topics. A lesson has no limit on its length.
 - Sentences with fewer words to explain are chosen first, then those that the group has seen least, then those that meet the most needs.

@@ -2,6 +2,7 @@
 import ./bank { Bank }
 import ./input { Problem, Row }
 import ./outline { Outline, Topic }
+import ./phrases { Phrases }
 import ./sentence { Sentence }
 import ./tagging { BadSentence, Vocabulary }
 
@@ -83,8 +84,10 @@ fn read_bank(
   edit warnings: List<Problem>,
 ) -> Bank {
   var bank = Bank.new(), lines_by_text = Map<Text, Int>()
+  set_phrases = Phrases(vocabulary.meanings.keys())
   for row in rows {
     {
+      set_phrases.check(row.cells[0])
       found = read_sentence(row, vocabulary, outlined)
       first_line = lines_by_text.get_or_insert(found.text(), row.line)
       if first_line != row.line { fail BadSentence { message: "it repeats line {first_line}" } }

@@ -1,5 +1,6 @@
 import random { Rng }
 import ./course { Course, Files }
+import ./input
 
 // The sentences start on line 2.
 fn course_with(entries: [Text], sentences: [Text]) -> Course {
@@ -10,6 +11,61 @@ fn course_with(entries: [Text], sentences: [Text]) -> Course {
   }) catch mistakes {
     panic("{mistakes.errors[0].describe()}")
   }
+}
+
+const some_entries =
+  "we, give, up, on, it, go, be, sorry, I, zu, der, bis, Zeit, Fuß, Nummer, eins, "
+    + "Nr., iyi, günler, ışık, yılı, yes, please, hello, there, die, sein"
+
+// The phrases that the sentence's warning names, when `phrases` are listed too.
+fn named(phrases: Str, sentence: Text) -> Text {
+  listed = phrases.split('|').map(it => copy it)
+  found = course_with(input.split_list(some_entries) + listed, [sentence])
+  [warning] = found.warnings else return "kept"
+  expect warning.message.contains("needs brackets")
+  listed.filter(phrase => warning.message.contains("\"{phrase}\"")).join("|")
+}
+
+test named {
+  "give up|give up on", "We give up on it."                 => "give up|give up on"
+  "give up|give up on", "We [give up] on it."               => "give up on"
+  "give up|give up on", "We [gave up=give up] on it."       => "give up on"
+  "give up|give up on", "We [have given up=give up] on it." => "give up on"
+  "give up|give up on", "We [give up] [on] it."             => "kept"
+  "give up", "We [give] up."                                => "give up"
+  "give up", "We give it up."                               => "kept"
+  "give up", "We give, we give up."                         => "give up"
+  "give up", "We [give] [up], we give up."                  => "give up"
+  "give up", "We give\u{200b} up."                          => "give up"
+  "give up", "We [give]\u{200b}up."                         => "give up"
+  "give up", "We [give,=give] up."                          => "kept"
+  "give up|give upward", "We give [upward=on]."             => "give upward"
+  "guten Tag", "Guten Tag!"                                 => "guten Tag"
+  "yes, please", "Yes, please."                             => "yes, please"
+  "yes, please", "Yes please."                              => "yes, please"
+  "yes, please", "Yes! Please."                             => "kept"
+  "¡yes !", "Yes, we go."                                   => "kept"
+  "Hello!|hello there", "[Hi=Hello!] there."                => "hello there"
+  "go on", "We [goin'=go] on."                              => "go on"
+  "Nummer eins", "[Nr.=Nummer] eins"                        => "Nummer eins"
+  "Nr. 1", "der Nr. 1"                                      => "Nr. 1"
+  "be sorry", "[I'm=I+be] sorry."                           => "be sorry"
+  "bis zu|zu der Zeit", "bis [zur=zu+der] Zeit"             => "bis zu|zu der Zeit"
+  "zu Fuß", "[zum=zu+der] Fuß"                              => "kept"
+  "zu Fuß", "ZU FUSS"                                       => "zu Fuß"
+  "iyi günler", "İyi günler!"                               => "iyi günler"
+  "Işık yılı", "ışık yılı"                                  => "Işık yılı"
+  "die Person", "Die [Leute=die Person] [sind=sein]."       => "kept"
+}
+
+test "a sentence that's left out for its phrase doesn't make the mended one a repeat" {
+  found = course_with(["we", "give", "up", "give up"], ["We give up.", "We [give up]."])
+  expect found.bank.sentences.map(kept => kept.topics) == [[:word("we"), :word("give up")]]
+  expect found.warnings.map(warning => warning.line) == [2]
+}
+
+test "any entry can be looked for in any text" (entry: Text, text: Text) {
+  Phrases(["{entry} {text}", entry]).check("{entry} [{text}={entry}] {text}") catch _ {}
 }
 
 // There are so few that they often make a phrase.

@@ -1,8 +1,8 @@
 // Splits a tagged sentence, such as "[Die=der] Maschine [läuft=laufen].", into pieces.
 //
 // A word without a tag is its own tag. So no word can slip into a workbook because the tutor forgot
-// to tag it: it's either in the word list, or the sentence is refused. But a set phrase with no
-// brackets is read as its separate words.
+// to tag it: it's either in the word list, or the sentence is refused. A set phrase with no
+// brackets would be read as its separate words, so phrases.stet refuses it first.
 import text_search
 import unicode
 import ./input
@@ -37,7 +37,7 @@ pub data Vocabulary { meanings: Map<Text, Text>, names: Set<Text> }
 
 pub data BadSentence { message: Text }
 
-type Token = between(Text) | word(text: Text, tag: Text?)
+pub type Token = between(Text) | word(text: Text, tag: Text?, is_bracketed: Bool)
 
 // Whether a word starts a sentence. A full stop after a figure may only mark an ordinal.
 type Place = start | unclear | inside
@@ -55,7 +55,7 @@ pub fn parse(tagged: Str, vocabulary: Vocabulary) -> List<Piece> {
 
         pieces.push(Piece { text, role: :between, loose: text })
       }
-      :word(text, tag) => {
+      :word(text, tag, _) => {
         role = if tag is some(forms) {
           vocabulary.role_of_tag(forms)
         } else {
@@ -73,7 +73,7 @@ pub fn parse(tagged: Str, vocabulary: Vocabulary) -> List<Piece> {
   pieces
 }
 
-fn tokens(tagged: Str, vocabulary: Vocabulary) -> List<Token> {
+pub fn tokens(tagged: Str, vocabulary: Vocabulary) -> List<Token> {
   var found = List<Token>(), rest = tagged
   loop {
     (outside, after_bracket) = rest.cut('[')
@@ -88,12 +88,12 @@ fn tokens(tagged: Str, vocabulary: Vocabulary) -> List<Token> {
       fail BadSentence { message: "[{inside}] has no word" }
     }
 
-    found.push(:word(input.tidy(text), tag.map(forms => input.tidy(forms))))
+    found.push(:word(input.tidy(text), tag.map(forms => input.tidy(forms)), true))
   }
 }
 
 // Punctuation inside a word, as in "E-Mail" or "12,50", is part of it.
-fn add_untagged(edit found: List<Token>, text: Str, vocabulary: Vocabulary) {
+pub fn add_untagged(edit found: List<Token>, text: Str, vocabulary: Vocabulary) {
   var rest = text
   while not rest.is_empty() {
     (before, from_word) = unicode.split_prefix_where(rest, c => c.is_space() or is_silent(c))
@@ -103,7 +103,10 @@ fn add_untagged(edit found: List<Token>, text: Str, vocabulary: Vocabulary) {
     (own_lead, own_trail) = vocabulary.own_marks(lead, bare, trail)
     between = before.trim_suffix(own_lead)
     if not between.is_empty() { found.push(:between(between)) }
-    if not bare.is_empty() { found.push(:word("{own_lead}{bare}{own_trail}", none)) }
+    if not bare.is_empty() {
+      found.push(:word("{own_lead}{bare}{own_trail}", none, false))
+    }
+
     rest = from_word.trim_prefix(bare).trim_prefix(own_trail)
   }
 }
@@ -135,10 +138,10 @@ fn cuts(text: Str) -> List<Size> {
 }
 
 // What's left off the ends of a word.
-fn is_silent(c: Char) -> Bool { is_punctuation(c) or is_invisible(c) }
+pub fn is_silent(c: Char) -> Bool { is_punctuation(c) or is_invisible(c) }
 
 // Such as a zero-width space or a direction mark, which mustn't become a blank word.
-fn is_invisible(c: Char) -> Bool {
+pub fn is_invisible(c: Char) -> Bool {
   (unicode.is_default_ignorable(c) or unicode.category(c) == :control)
     and not unicode.is_letter(c)
     and not c.is_space()
