@@ -63,7 +63,7 @@ fn Phrases.follow(
       :between(text) => for edit run in runs { run.after.add(text) }
       :word(text, _, _) => {
         word = Run { spelling: plain(text), is_bracketed }
-        runs = runs.map(run => run.followed_by(word)) + [word]
+        runs = runs.flat_map(run => run.followed_by(word)) + [word]
         runs.retain(run => @starts_any(run.spelling))
         for run in runs {
           if run.is_bracketed { continue }
@@ -76,12 +76,13 @@ fn Phrases.follow(
   runs
 }
 
-fn Run.followed_by(self, word: Run) -> Run {
-  Run {
-    spelling: "{@spelling} {word.spelling}",
-    marks: @marks + [plain(@after)],
-    is_bracketed: @is_bracketed and word.is_bracketed,
-  }
+// With no space before it, the word may be the rest of the last one, as in "[allez=aller]-vous".
+fn Run.followed_by(self, word: Run) -> List<Run> {
+  is_bracketed = @is_bracketed and word.is_bracketed
+  mark = plain(@after)
+  apart = Run { spelling: "{@spelling} {word.spelling}", marks: @marks + [mark], is_bracketed }
+  if @after.char_list().any(c => c.is_space()) { return [apart] }
+  [apart, Run { spelling: "{@spelling}{mark}{word.spelling}", marks: @marks, is_bracketed }]
 }
 
 fn Phrases.starts_any(self, spelling: Text) -> Bool {

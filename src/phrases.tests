@@ -58,6 +58,24 @@ test named {
   "die Person", "Die [Leute=die Person] [sind=sein]."       => "kept"
 }
 
+test "a phrase is found wherever brackets divide one of its words" {
+  phrase = each("s'il vous plaît", "Comment allez-vous ?", "die Haustür", "ab\u{200c}cd ef")
+  letters = phrase.char_list().map(c => "{c}")
+  at = each(0..letters.size)
+  (head, tail) = (letters[..at].join(""), letters[at..].join(""))
+  if not tagging.has_letter(head) or not tagging.has_letter(tail) { return }
+  if head.ends_with(" ") or tail.starts_with(" ") { return }
+  expect named(phrase, "[{head}=it]{tail}") == phrase
+  expect named(phrase, "{head}[{tail}=it]") == phrase
+  expect named(phrase, "[{head}=it][{tail}=it]") == "kept"
+}
+
+test "the parts of a divided word may be tagged, but can't stand apart" {
+  expect named("s'occuper de", "Il [s'=se][occupe=occuper] de Paul.") == "s'occuper de"
+  expect named("be online", "be on [line=it]") == "kept"
+  expect named("be online", "be on-[line=it]") == "kept"
+}
+
 test "a sentence that's left out for its phrase doesn't make the mended one a repeat" {
   found = course_with(["we", "give", "up", "give up"], ["We give up.", "We [give up]."])
   expect found.bank.sentences.map(kept => kept.topics) == [[:word("we"), :word("give up")]]
