@@ -34,7 +34,8 @@ pub fn Phrases.new(entries: [Text]) -> Phrases {
 pub fn Phrases.check(self, tagged: Str) {
   if @by_spelling.is_empty() { return }
   var runs = List<Run>(), unclear = List<Text>()
-  for token in tagging.tokens(tagged, no_words()).flat_map(it => word_for_word(it)) {
+  sentence = without_scattered_tags(tagging.tokens(tagged, no_words()))
+  for token in sentence.flat_map(it => word_for_word(it)) {
     is_bracketed = token is :word(_, _, true)
     var longer = List<Run>()
     for reading in readings(token) {
@@ -102,6 +103,26 @@ fn Phrase.is_broken_by(self, marks: [Text]) -> Bool {
   }
 
   false
+}
+
+// In "[give=give up] it [up=give up] on Monday", neither bracket stands for all of its tag.
+fn without_scattered_tags(tokens: [Token]) -> List<Token> {
+  var sentence = copy tokens
+  for at, token in tokens {
+    :word(text, some(tag), _) = token else continue
+    if tag.has('+') or tag.count(" ") <= text.count(" ") { continue }
+    var distances = List<Int>()
+    for other_at, other in tokens {
+      if other is :word(part, some(other_tag), _) and other_tag == tag and part != text {
+        distances.push((other_at - at).abs())
+      }
+    }
+
+    // The next word is two tokens away, past a space.
+    if distances.min() is some(nearest) and nearest > 2 { sentence[at] = :word(text, none, true) }
+  }
+
+  sentence
 }
 
 // Turns "[gave up=give up]" into "[gave=give] [up=up]", so that each word can match either way.

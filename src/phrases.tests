@@ -76,6 +76,16 @@ test "the parts of a divided word may be tagged, but can't stand apart" {
   expect named("be online", "be on-[line=it]") == "kept"
 }
 
+test "a verb in two parts only starts a longer phrase if they stand together" {
+  listed = "give up|give up on|zu der Zeit"
+  expect named(listed, "We [give=give up] it [up=give up] on it.") == "kept"
+  expect named(listed, "We [gave=give up] [up=give up] on it.") == "give up on"
+  expect named(listed, "We [gave up=give up] on it, we [give up=give up].") == "give up on"
+  expect named(listed, "We [gave=give up] [up=give up] on it, we [give=give up] it [up=give up].")
+    == "give up on"
+  expect named(listed, "[zum=zu + der] Fuß, [zur=zu + der] Zeit") == "zu der Zeit"
+}
+
 test "a sentence that's left out for its phrase doesn't make the mended one a repeat" {
   found = course_with(["we", "give", "up", "give up"], ["We give up.", "We [give up]."])
   expect found.bank.sentences.map(kept => kept.topics) == [[:word("we"), :word("give up")]]
