@@ -174,6 +174,20 @@ test "punctuation only breaks a set phrase if it's between the words" with scena
   })
 }
 
+test "a figure that's to be put in order keeps its minus sign" with scenarios {
+  with_course(() => {
+    bank = ["-5", "-8", "-20"].map(it => "Es [sind=sein] {it} Grad.,It is {it} degrees.,\n")
+    run = build(
+      "sentences per new topic: 3\nlesson: 1\nwords: es, sein, Grad",
+      "es,it\nsein,to be\nGrad,degree",
+      bank.join(""),
+    )
+    expect run == CommandResult { stdout: "buyers: 3 questions, 0 of 0 reviews, 0 requests\n" }
+    expect saved("buyers-workbook.html").contains("<span class='tile'>-8</span>")
+    expect saved("buyers-key.html").contains(">Es sind -8 Grad.<")
+  })
+}
+
 test "a mistake in the course exits with 1, and writes nothing" with scenarios {
   with_course(() => {
     write_file("course/outline.txt", small_outline + "title: U")
