@@ -1,4 +1,5 @@
 // These tests run the real main on a simulated machine.
+import csv
 import server/scenarios {
   CommandResult, check_concurrent, read_file, run_command, set_disk_fault, write_file,
 }
@@ -78,7 +79,8 @@ test "each group's saved files keep every rule" (seed: u32) with scenarios {
       due = books[at].key.count("<li><bdi>")
       reviews =
         "{due - books[at].key.count("<b>missing</b>")} of {due.with_noun("review", "reviews")}"
-      wanted = saved("requests.csv").count("\n{group},").with_noun("request", "requests")
+      rows = csv.rows(saved("requests.csv"), ',')
+      wanted = rows.count(row => row[0] == group).with_noun("request", "requests")
       expect run.stdout.lines()[at] == "{group}: {questions}, {reviews}, {wanted}"
     }
   })

@@ -1,5 +1,6 @@
 // Makes up courses, and checks the rules in NOTES.md on the finished pages and requests. The checks
 // work from the made-up course and the spec's words, and share no code with the program.
+import csv
 import random { Rng }
 import ./course { Files }
 import ./pages { Pages }
@@ -25,7 +26,7 @@ fn pick(edit rng: Rng, choices: [Text]) -> Text { choices[rng.below(choices.size
 fn make_up_token(edit rng: Rng) -> Token {
   word = pick(edit rng, words)
   match rng.below(10) {
-    0 => Token { text: pick(edit rng, ["Anna", "12"]), words: [] }
+    0 => Token { text: pick(edit rng, ["Anna", "12", "-12"]), words: [] }
     1 => Token { text: "ge{word}t", words: [word] }
     2 => Token { text: "zum", words: [word, pick(edit rng, words)] }
     3 => Token { text: "{word[..1]}-{word[1..]}", words: [word] }
@@ -255,7 +256,7 @@ fn Model.check_book(self, book: Pages, group: Text) -> List<Text> {
 pub fn Model.check(self, books: [Pages], sheet: Str) {
   var expected = List<Text>()
   for at, group in groups { expected.append(@check_book(books[at], group)) }
-  rows = sheet.lines()[1..].map(row => row.split(',').list()[..7].join(","))
+  rows = csv.rows(sheet, ',')[1..].map(row => row[..7].join(","))
   expect rows.sorted() == expected.sorted()
 }
 

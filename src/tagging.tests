@@ -190,3 +190,51 @@ test "a capital is only overlooked where a sentence surely starts" (openings: (O
   expect tags("{before}Maschine").ends_with("Maschine=Maschine")
   expect tags("{before}[Morgen=morgen]").ends_with("Morgen=morgen")
 }
+
+fn loose_words(tagged: Str) -> List<Text> {
+  parse(tagged, vocabulary()).filter(piece => piece.role != :between).map(piece => piece.loose)
+}
+
+test "a figure keeps its minus sign, and is read as if it were bracketed with it" {
+  sign = each("-", "–", "\u{2010}", "\u{2011}", "﹣", "－", "−", "-\u{2060}")
+  for figure in ["8", "0,5", "10-12", "20%", "８", "٨", "€5", ".5"] {
+    for before in ["", "zu ", "zu (", "zu – ", "zu -", "zu \u{200e}", "[是]", "Nr. ", "3 "] {
+      for after in ["", ".", ") zu", "[是]"] {
+        sentence = "{before}{sign}{figure}{after}"
+        expect loose_words(sentence).has("{sign}{figure}")
+        expect parse(sentence, vocabulary())
+          == parse("{before}[{sign}{figure}]{after}", vocabulary())
+      }
+    }
+  }
+}
+
+test "a figure's sign may stand outside its brackets" {
+  sign = each("-", "–")
+  expect loose_words("zu {sign}[8].") == ["zu", "{sign}8"]
+  expect tags("zu ({sign}[8=der])") == "zu=zu {sign}8=der"
+}
+
+test loose_words {
+  "zu - 8"         => ["zu", "8"]
+  "– 8 zu"         => ["8", "zu"]
+  "zu —8"          => ["zu", "8"]
+  "-zu –Anna"      => ["zu", "Anna"]
+  "-(8) 8,- -€"    => ["8", "8", "€"]
+  "10-12 10–12"    => ["10-12", "10–12"]
+  "10 - 12"        => ["10", "12"]
+  "[10]-12 1-[2]"  => ["10", "12", "1", "2"]
+  "[10]–[12] [-8]" => ["10", "12", "-8"]
+}
+
+test "a figure with a sign is another word than the one without" {
+  listed = Vocabulary {
+    meanings: Map.of(input.split_list("-1, 8, 5°C"), word => (word, "a meaning")),
+    names: Set(),
+  }
+
+  expect parse("-1 -8 8", listed).flat_map(piece => piece.words()) == ["-1", "8"]
+  expect parse("-5°C", listed) fails BadSentence {
+    message: "\"-5°C\" isn't in the word list or among the names",
+  }
+}
