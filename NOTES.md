@@ -9,7 +9,6 @@ The spec is a brief, so these were decided here. The owner may want another answ
 - **Does a missing review move to the next lesson?** No. It's listed for the lesson where it fell due, and the later ones keep their places.
 - **Are names and numbers words?** The names that the outline lists, and figures such as 12 or €, need no teaching.
 - **Are two readings of one sentence a repeat?** Yes. If "Sie kommen." is in the bank for both "you" and "they", the second is left out, and the tutor may be asked for a sentence on "sie". Both could be kept.
-- **Is a minus sign punctuation?** A typed hyphen is, so "-5" is "5" among words to put in order, unless it's written `[-5]`. It could be kept, but so would a dash before a number.
 - **May a course's file be a link to one outside its folder,** such as a shared bank? No, it's refused, so that a course can't make the program read other files.
 
 ## Rules that must always hold
@@ -20,6 +19,7 @@ The spec is a brief, so these were decided here. The owner may want another answ
 5. My tutor is only asked for a sentence when the bank has none left that would do.
 6. The key has the right answer to each of my questions, and words that I have to put in order aren't in order already.
 7. A listed set phrase whose words stand together is never read as separate words, unless my tutor has bracketed them that way.
+8. A figure that I have to put in order has the sign that it has in the key.
 
 ## Other rules that a user would notice
 - Headings and instructions are in English, whatever language the translations are in.
@@ -31,6 +31,7 @@ The spec is a brief, so these were decided here. The owner may want another answ
 - An invisible character beside a word, such as a zero-width space or a direction mark, counts as punctuation, but doesn't break a set phrase.
 - A sentence that leaves out a set phrase's punctuation still has the phrase, as "Yes please" has "yes, please". A contraction stands for its words in their order, so `[I'm=I+be] sorry` has "be sorry".
 - A warning about set phrases names each one in the sentence that needs brackets, as words.csv spells it.
+- A minus sign is also kept before a currency sign, a decimal point or a bracket, as in "-€5", "-.5" and `-[8]`. A word that starts with a figure takes the sign too, so "-5°C" isn't the listed "5°C". A dash that joins two figures, as in `[10]-[12]`, is no sign.
 - A name that's also in words.csv counts as a word, and has to be taught or explained.
 - A review takes one sentence, which may serve several topics. A lesson has no limit on its length.
 - Sentences with fewer words to explain are chosen first, then those that the group has seen least, then those that meet the most needs.

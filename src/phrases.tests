@@ -48,6 +48,7 @@ test named {
   "Hello!|hello there", "[Hi=Hello!] there."                => "hello there"
   "go on", "We [goin'=go] on."                              => "go on"
   "Nummer eins", "[Nr.=Nummer] eins"                        => "Nummer eins"
+  "5 Grad|-5 Grad", "-5 [Grad]"                             => "-5 Grad"
   "Nr. 1", "der Nr. 1"                                      => "Nr. 1"
   "be sorry", "[I'm=I+be] sorry."                           => "be sorry"
   "bis zu|zu der Zeit", "bis [zur=zu+der] Zeit"             => "bis zu|zu der Zeit"

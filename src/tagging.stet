@@ -88,8 +88,21 @@ pub fn tokens(tagged: Str, vocabulary: Vocabulary) -> List<Token> {
       fail BadSentence { message: "[{inside}] has no word" }
     }
 
-    found.push(:word(input.tidy(text), tag.map(forms => input.tidy(forms)), true))
+    add_bracketed(edit found, input.tidy(text), tag.map(forms => input.tidy(forms)))
   }
+}
+
+// "-[8]" is read as "[-8]".
+fn add_bracketed(edit found: List<Token>, text: Str, take tag: Text?) {
+  var before = ""
+  if found.last() is some(:between(marks)) {
+    before = marks
+    _ = found.pop()
+  }
+
+  sign = minus_sign(found, before, text)
+  if before != sign { found.push(:between(before.trim_suffix(sign))) }
+  found.push(:word("{sign}{text}", tag, true))
 }
 
 // Punctuation inside a word, as in "E-Mail" or "12,50", is part of it.
@@ -97,19 +110,43 @@ pub fn add_untagged(edit found: List<Token>, text: Str, vocabulary: Vocabulary) 
   var rest = text
   while not rest.is_empty() {
     (before, from_word) = unicode.split_prefix_where(rest, c => c.is_space() or is_silent(c))
-    (_, lead) = unicode.split_suffix_where(before, is_silent)
     (chunk, _) = unicode.split_prefix_where(from_word, c => not c.is_space())
     (bare, trail) = unicode.split_suffix_where(chunk, is_silent)
-    (own_lead, own_trail) = vocabulary.own_marks(lead, bare, trail)
-    between = before.trim_suffix(own_lead)
+    sign = minus_sign(found, before, bare)
+    (_, lead) = unicode.split_suffix_where(before.trim_suffix(sign), is_silent)
+    (own_lead, own_trail) = vocabulary.own_marks(lead, "{sign}{bare}", trail)
+    between = before.trim_suffix("{own_lead}{sign}")
     if not between.is_empty() { found.push(:between(between)) }
     if not bare.is_empty() {
-      found.push(:word("{own_lead}{bare}{own_trail}", none, false))
+      found.push(:word("{own_lead}{sign}{bare}{own_trail}", none, false))
     }
 
     rest = from_word.trim_prefix(bare).trim_prefix(own_trail)
   }
 }
+
+// Returns the end of `before` that's the word's minus sign, or "" if it has none. A decimal point
+// may follow the dash, as in "-.5", and is then returned with it.
+fn minus_sign(earlier: [Token], before: Str, word: Str) -> Text {
+  if not starts_with_figure(word) { return "" }
+  (to_dash, after_dash) = unicode.split_suffix_where(before, c => c is '.' | ',' or is_invisible(c))
+  dash = to_dash.char_list().last() else return ""
+  if not is_hyphen_or_en_dash(dash) or after_dash.count(".") + after_dash.count(",") > 1 {
+    return ""
+  }
+
+  sign = "{dash}{after_dash}"
+  is_range = sign == before and earlier.last() is some(:word(last, _, _)) and is_number(last)
+  if is_range { "" } else { sign }
+}
+
+fn starts_with_figure(word: Str) -> Bool {
+  (_, amount) = unicode.split_prefix_where(word, c => unicode.category(c) == :currency_symbol)
+  amount.bytes.decode_char(0) is some((first, _)) and unicode.is_digit(first)
+}
+
+// A word processor or an input method may give any of these for the hyphen key.
+fn is_hyphen_or_en_dash(c: Char) -> Bool { c is '-' | '\u{2010}' | '\u{2011}' | '﹣' | '－' | '–' }
 
 // Punctuation at a word's ends is only part of it if it's listed that way, as "Nr." may be.
 fn Vocabulary.own_marks(self, lead: Str, bare: Str, trail: Str) -> (Text, Text) {
