@@ -20,6 +20,7 @@ The spec is a brief, so these were decided here. The owner may want another answ
 6. The key has the right answer to each of my questions, and words that I have to put in order aren't in order already.
 7. A listed set phrase whose words stand together is never read as separate words, unless my tutor has bracketed them that way.
 8. A figure that I have to put in order has the sign that it has in the key.
+9. Every sentence that's left out has a warning that gives its line.
 
 ## Other rules that a user would notice
 - Headings and instructions are in English, whatever language the translations are in.

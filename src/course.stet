@@ -83,6 +83,14 @@ fn read_bank(
   outlined: Set<Topic>,
   edit warnings: List<Problem>,
 ) -> Bank {
+  // Each row is in the bank or has a warning with its line, and there are no other warnings.
+  claim every row in rows {
+    result.sentences.any(kept => kept.line == row.line)
+      or warnings.any(warning => warning.file == input.sentences_file and warning.line == row.line)
+  }
+
+  claim result.sentences.size + warnings.size == rows.size + (old warnings).size
+
   var bank = Bank.new(), lines_by_text = Map<Text, Int>()
   set_phrases = Phrases(vocabulary.meanings.keys())
   for row in rows {

@@ -63,7 +63,8 @@ test "each group's saved files keep every rule" (seed: u32) with scenarios {
     write_file("course/words.csv", files.words)
     write_file("course/sentences.csv", files.sentences)
     run = run_command("course out")
-    expect run.exit_code == 0 and run.stderr == ""
+    expect run.exit_code == 0
+    model.check_warnings(run.stderr.lines())
 
     books = rules.groups.map(group => Pages {
       workbook: saved("{group}-workbook.html"),

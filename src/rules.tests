@@ -9,6 +9,10 @@ import ./workbook
 
 // Some are inside others, or inside a heading, so that gaps are easily given away.
 const words: List<Text> = ["rad", "fahrrad", "gap", "bus", "zug", "anzug", "boot", "weg", "ill"]
+
+// These are listed, but never taught or meant. A sentence with one of them may have to be left out.
+const set_phrases: List<List<Text>> = [["bus", "weg"], ["zug", "zug"], ["rad", "ill"]]
+
 const grammar: List<Text> = ["past", "plural"]
 pub const groups: List<Text> = ["a", "b"]
 const lesson_count = 17  // Enough for a fourth review.
@@ -19,7 +23,14 @@ data Teaching { topic: Text, lesson: Int, group: Text? }
 data Token { text: Text, words: List<Text> }
 
 data Entry { tokens: List<Token>, grammar: List<Text>, translation: Text }
-pub type Model { teachings: List<Teaching>, bank: List<Entry>, wanted: Int, explained: Int }
+
+pub type Model {
+  teachings: List<Teaching>,
+  rows: List<Entry>,
+  bank: List<Entry>,  // The rows that aren't left out.
+  wanted: Int,
+  explained: Int,
+}
 
 fn pick(edit rng: Rng, choices: [Text]) -> Text { choices[rng.below(choices.size)] }
 
@@ -35,7 +46,7 @@ fn make_up_token(edit rng: Rng) -> Token {
 }
 
 pub fn make_up(seed: u32) -> Model {
-  var rng = random.new(seed), teachings = List<Teaching>(), bank = List<Entry>()
+  var rng = random.new(seed), teachings = List<Teaching>(), rows = List<Entry>()
   for topic in words + grammar + words + grammar {
     group = if rng.chance(0.3) { none } else { some(pick(edit rng, groups)) }
     teachings.push(Teaching { topic, lesson: rng.below(rng.below(lesson_count) + 1), group })
@@ -48,10 +59,11 @@ pub fn make_up(seed: u32) -> Model {
       translation: "#{number}#{if rng.chance(0.3) { pick(edit rng, words).upper_ascii() } else { "" }}",
     }
 
-    if not bank.any(other => other.text() == entry.text()) { bank.push(entry) }
+    if not rows.any(other => other.text() == entry.text()) { rows.push(entry) }
   }
 
-  Model { teachings, bank, wanted: 1 + rng.below(5), explained: rng.below(3) }
+  bank = rows.filter(entry => not entry.is_unclear())
+  Model { teachings, rows, bank, wanted: 1 + rng.below(5), explained: rng.below(3) }
 }
 
 fn Token.tagged(self) -> Text {
@@ -70,6 +82,28 @@ fn Entry.tagged(self) -> Text { as_sentence(@tokens.map(token => token.tagged())
 fn Entry.words(self) -> List<Text> { @tokens.flat_map(token => token.words) }
 fn Entry.has(self, topic: Text) -> Bool { @words().has(topic) or @grammar.has(topic) }
 
+// Whether a set phrase stands together, and isn't all in brackets.
+fn Entry.is_unclear(self) -> Bool {
+  for at in 1..@tokens.size {
+    (first, second) = (@tokens[at - 1], @tokens[at])
+    pair = first.words.last_items(1) + second.words.first_items(1)
+    is_bracketed = first.tagged().starts_with("[") and second.tagged().starts_with("[")
+    if set_phrases.has(pair) and not is_bracketed { return true }
+  }
+
+  false
+}
+
+// Each sentence that's left out has one warning, with its line.
+pub fn Model.check_warnings(self, warnings: [Str]) {
+  var expected = List<Text>()
+  for at, entry in @rows {
+    if entry.is_unclear() { expected.push("sentences.csv:{at + 2}") }
+  }
+
+  expect warnings.map(it => copy it.trim_prefix("warning: ").cut_text(": left out: ").0) == expected
+}
+
 pub fn Model.files(self) -> Files {
   var outline = "title: T\ngroups: a, b\nnames: Anna\nsentences per new topic: {@wanted}\n"
   outline.add("explained words per sentence: {@explained}\n")
@@ -81,10 +115,11 @@ pub fn Model.files(self) -> Files {
     }
   }
 
-  rows = @bank.map(entry => "{entry.tagged()};{entry.translation};{entry.grammar.join(",")}\n")
+  entries = words + set_phrases.map(phrase => phrase.join(" "))
+  rows = @rows.map(entry => "{entry.tagged()};{entry.translation};{entry.grammar.join(",")}\n")
   Files {
     outline,
-    words: "word;meaning\n" + words.map(word => "{word};{meaning(word)}\n").join(""),
+    words: "word;meaning\n" + entries.map(word => "{word};{meaning(word)}\n").join(""),
     sentences: "sentence;translation;grammar\n" + rows.join(""),
   }
 }
@@ -264,7 +299,7 @@ test "the pages and the requests keep every rule" (seed: u32) {
   set_time_limit(120s)
   model = make_up(seed)
   material = course.read(model.files())
-  expect material.warnings == []
+  model.check_warnings(material.warnings.map(warning => warning.describe()).join("\n").lines())
   books = groups.map(group => workbook.plan(material, group))
   model.check(books.map(book => pages.render(material, book)), requests.render(material, books))
 }

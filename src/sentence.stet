@@ -20,7 +20,7 @@ pub fn Sentence.new(
   grammar: [Text],
 ) -> Sentence {
   claim every point in grammar { result.topics.has(:grammar(point)) }
-  claim result.pieces == pieces and result.translation == translation
+  claim result.line == line and result.pieces == pieces and result.translation == translation
 
   // A topic that the sentence doesn't have would pass for a review of it.
   claim every topic in result.topics {
