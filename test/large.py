@@ -23,10 +23,13 @@ with open("course/outline.txt", "w", encoding="utf-8") as outline:
         for g in range(GROUPS):
             print(f"words for g{g}: {new[g]}", file=outline)
 
+# Many set phrases start alike, as nouns do if they're listed with their articles.
+phrases = {f"{words[9]} {word}" for word in words[300:]}
 with open("course/words.csv", "w", encoding="utf-8") as listing:
-    print("word,meaning", *(f"{word},a meaning" for word in words), sep="\n", file=listing)
+    entries = words + sorted(phrases)
+    print("word,meaning", *(f"{entry},a meaning" for entry in entries), sep="\n", file=listing)
 
-grammar_of = []
+grammar_of, unclear_lines = [], []
 with open("course/sentences.csv", "w", encoding="utf-8") as bank:
     print("sentence,translation,grammar", file=bank)
     for number in range(SENTENCES):
@@ -35,10 +38,16 @@ with open("course/sentences.csv", "w", encoding="utf-8") as bank:
         # As in a real language, the first words are by far the commonest.
         chosen = [words[int(known ** rng.random()) - 1] for _ in range(7)]
         chosen.append(words[known - 1 - rng.randrange(WORDS_PER_LESSON)])
+        if any(f"{first} {second}" in phrases for first, second in zip(chosen, chosen[1:])):
+            unclear_lines.append(str(number + 2))
         grammar_of.append(f"point {lesson}")
         print(f"{' '.join(chosen)}.,This is sentence {number}.,point {lesson}", file=bank)
 
-summary = subprocess.check_output([os.environ["PROGRAM"], "course", "out"], text=True, timeout=300)
+command = [os.environ["PROGRAM"], "course", "out"]
+run = subprocess.run(command, capture_output=True, check=True, encoding="utf-8", timeout=300)
+summary = run.stdout
+assert re.findall(r"sentences.csv:(\d+): left out: .* needs brackets", run.stderr) == unclear_lines
+assert len(run.stderr.splitlines()) == len(unclear_lines) > 100
 
 
 def taught_in(lesson, g):
