@@ -1,15 +1,10 @@
 # Notes
 
 ## Open questions
-The spec is a brief, so these were decided here. The owner may want another answer.
+These were decided here. The owner may want another answer.
 
-- **What counts as printing a gap's answer?** The strictest reading: its letters appear anywhere in the exercise, even inside a longer word, in an English line or in the heading, whatever their case, accents and punctuation, as with "E-Mail" and "email". They may run on over spaces from the start of a word, as with "Callcenter" and "call center". So very short words are seldom gaps, and get practiced in the other exercises.
-- **What is a page?** The workbooks are HTML, and the paper isn't known. So an untaught word is explained under every question that uses it, and the question is kept in one piece when it's printed.
-- **How wide are the intervals?** They double, and are counted in lessons: reviews fall 1, 3, 7, 15, … lessons after the teaching. Grammar is reviewed as words are.
-- **Does a missing review move to the next lesson?** No. It's listed for the lesson where it fell due, and the later ones keep their places.
-- **Are names and numbers words?** The names that the outline lists, and figures such as 12 or €, need no teaching.
-- **Are two readings of one sentence a repeat?** Yes. If "Sie kommen." is in the bank for both "you" and "they", the second is left out, and the tutor may be asked for a sentence on "sie". Both could be kept.
-- **May a course's file be a link to one outside its folder,** such as a shared bank? No, it's refused, so that a course can't make the program read other files.
+- **Does "Yes please" have the listed "yes, please"?** Yes, since nothing stands between its words. So it needs brackets.
+- **Is a dash a minus sign before a word that only starts with a figure?** Yes, so "-5°C" isn't the listed "5°C", and needs a tag or an entry of its own. Otherwise its tile would lose the sign.
 
 ## Rules that must always hold
 1. I'm never asked to use a word that my group hasn't been taught, unless it's explained right there, and never grammar that we haven't been taught.
@@ -23,6 +18,11 @@ The spec is a brief, so these were decided here. The owner may want another answ
 9. Every sentence that's left out has a warning that gives its line.
 
 ## Other rules that a user would notice
+- A gap's answer counts as printed if its letters appear anywhere in the exercise, even inside a longer word, in an English line or in the heading, whatever their case, accents and punctuation, as with "E-Mail" and "email". They may run on over spaces from the start of a word, as with "Callcenter" and "call center". So very short words are seldom gaps, and get practiced in the other exercises.
+- The workbooks are HTML, and the paper isn't known. So an untaught word is explained under every question that uses it, and the question is kept in one piece when it's printed.
+- Intervals double, and are counted in lessons: reviews fall 1, 3, 7, 15, … lessons after the teaching. Grammar is reviewed as words are.
+- A missing review doesn't move to the next lesson. It's listed for the lesson where it fell due, and the later ones keep their places.
+- The names that the outline lists, and figures such as 12 or €, need no teaching.
 - Headings and instructions are in English, whatever language the translations are in.
 - A sentence, translation or meaning that mixes directions, such as Hebrew with a Latin name, runs from right to left if most of the bank's sentences, or translations, have right-to-left letters.
 - A lesson's exercises may use what that lesson teaches.
@@ -30,16 +30,18 @@ The spec is a brief, so these were decided here. The owner may want another answ
 - Capitals tell words apart, as with "Sie" and "sie". A sentence's first word may match either way, and needs a tag if both are listed. After a number and a full stop, as in "das 2. Treffen", it needs a tag to match without its capital. So does a Turkish word that starts with a dotless I.
 - Punctuation at a word's ends is part of it if it's listed that way, as with "Nr.". If it's listed both with and without, as with "Art." and "Art", it needs brackets wherever it could be either.
 - An invisible character beside a word, such as a zero-width space or a direction mark, counts as punctuation, but doesn't break a set phrase.
-- A sentence that leaves out a set phrase's punctuation still has the phrase, as "Yes please" has "yes, please". A contraction stands for its words in their order, so `[I'm=I+be] sorry` has "be sorry".
+- In looking for a set phrase, a contraction stands for its words in their order, so `[I'm=I+be] sorry` has "be sorry". Brackets may divide one of the phrase's words, so `[s'=si]il vous plaît` has "s'il vous plaît".
 - A warning about set phrases names each one in the sentence that needs brackets, as words.csv spells it.
-- A minus sign is also kept before a currency sign, a decimal point or a bracket, as in "-€5", "-.5" and `-[8]`. A word that starts with a figure takes the sign too, so "-5°C" isn't the listed "5°C". A dash that joins two figures, as in `[10]-[12]`, is no sign.
+- A minus sign is also kept before a currency sign, a decimal point or a bracket, as in "-€5", "-.5" and `-[8]`. A dash that joins two figures, as in `[10]-[12]`, is no sign.
 - A name that's also in words.csv counts as a word, and has to be taught or explained.
 - A review takes one sentence, which may serve several topics. A lesson has no limit on its length.
 - Sentences with fewer words to explain are chosen first, then those that the group has seen least, then those that meet the most needs.
 - A sentence appears at most once in a lesson, but may come back in a later one. A repeat in the bank is left out with a warning.
+- A second reading of a sentence is a repeat. If "Sie kommen." is in the bank for both "you" and "they", the second is left out, and the tutor may be asked for a sentence on "sie".
 - About a third of a lesson's sentences go to each kind of exercise. Translation is into the language that's being learned.
 - A gap asks for a new or due word, in a sentence of two words or more. An ordering needs three, and drops the punctuation and the starting capital. If its shuffled words still spell the sentence, it becomes a translation.
 - The key gives only the bank's sentence, though other orders and translations may be right.
 - The same course always gives the same files. A change to the bank may change any lesson, and the edition code then changes too.
+- A course's file is refused if it's a link to one outside its folder, such as a shared bank, so that a course can't make the program read other files.
 - A run replaces its own files in the output folder, and leaves others alone, including those of a group that has been dropped.
 - A mistake in the course writes nothing. A run that's cut short may leave a workbook with no key, but never with another edition's.
