@@ -22,6 +22,8 @@ pub fn Phrases.new(entries: [Text]) -> Phrases {
     tokens = split(entry)
     words = words_in(tokens)
     if words.size < 2 { continue }
+
+    // Punctuation before the first word is skipped, so that marks[n] follows word n.
     start = if tokens[0] is :between(_) { 1 } else { 0 }
     marks = tokens[start..].filter_map(it => if it is :between(text) { plain(text) } else { none })
     spelling = words.map(word => plain(word)).join(" ")
@@ -31,6 +33,7 @@ pub fn Phrases.new(entries: [Text]) -> Phrases {
   Phrases { sorted_spellings: by_spelling.keys().sorted(), by_spelling }
 }
 
+// Fails if a phrase's words stand together in the sentence, and aren't all in brackets.
 pub fn Phrases.check(self, tagged: Str) {
   if @by_spelling.is_empty() { return }
   var runs = List<Run>(), unclear = List<Text>()
