@@ -3,49 +3,67 @@
 import unicode
 import ./tagging { BadSentence, Token, Vocabulary }
 
-// Words that stand one after another, in the form in which they're compared.
+// A phrase is spelled out as its words' characters, and the spaces between them with their marks.
+type Step = letter(Char) | space(marks: Text)
+
+// `entries` are the phrases that end here.
+data Node { next: Map<Step, Size> = Map(), entries: List<Text> = [] }
+
+// The entries of the word list that have two words or more, as a trie.
+pub type Phrases { nodes: List<Node> }
+
+const root: Size = 0
+
+// Words of a sentence that stand one after another, and may be the start of a phrase.
 data Run {
-  spelling: Text,          // with spaces between the words
-  marks: List<Text> = [],  // the punctuation at each of those spaces
-  after: Text = "",        // what has been printed since the last word
-  is_bracketed: Bool,      // whether all the words are in brackets
+  node: Size,
+  after: Text = "",    // what has been printed since the last word
+  is_bracketed: Bool,  // whether all the words are in brackets
 }
 
-data Phrase { entry: Text, marks: List<Text> }
-
-// The entries of the word list that have two words or more.
-pub type Phrases { by_spelling: Map<Text, List<Phrase>>, sorted_spellings: List<Text> }
-
 pub fn Phrases.new(entries: [Text]) -> Phrases {
-  var by_spelling = Map<Text, List<Phrase>>()
+  var phrases = Phrases { nodes: [Node {}] }
   for entry in entries {
     tokens = split(entry)
-    words = words_in(tokens)
-    if words.size < 2 { continue }
+    if words_in(tokens).size < 2 { continue }
+    var node = root, marks = ""
+    for token in tokens {
+      match token {
+        :between(text) => marks = plain(text)
+        :word(text, _, _) => {
+          if node != root { node = phrases.add_step(node, :space(marks)) }
+          for c in plain(text).chars { node = phrases.add_step(node, :letter(c)) }
+        }
+      }
+    }
 
-    // Punctuation before the first word is skipped, so that marks[n] follows word n.
-    start = if tokens[0] is :between(_) { 1 } else { 0 }
-    marks = tokens[start..].filter_map(it => if it is :between(text) { plain(text) } else { none })
-    spelling = words.map(word => plain(word)).join(" ")
-    by_spelling.get_or_insert(spelling, []).push(Phrase { entry, marks })
+    phrases.nodes[node].entries.push(entry)
   }
 
-  Phrases { sorted_spellings: by_spelling.keys().sorted(), by_spelling }
+  phrases
+}
+
+fn Phrases.add_step(edit self, node: Size, step: Step) -> Size {
+  if @nodes[node].next.get(step) is some(known) { return known }
+  added = @nodes.size
+  @nodes.push(Node {})
+  @nodes[node].next[step] = added
+  added
 }
 
 // Fails if a phrase's words stand together in the sentence, and aren't all in brackets.
 pub fn Phrases.check(self, tagged: Str) {
-  if @by_spelling.is_empty() { return }
+  if @nodes[root].next.is_empty() { return }
   var runs = List<Run>(), unclear = List<Text>()
   sentence = without_scattered_tags(tagging.tokens(tagged, no_words()))
   for token in sentence.flat_map(it => word_for_word(it)) {
     is_bracketed = token is :word(_, _, true)
-    var longer = List<Run>()
+    var longer = Set<Run>()
     for reading in readings(token) {
-      for run in @follow(copy runs, reading, is_bracketed, edit unclear) { longer.push_unique(run) }
+      longer.extend(@follow(copy runs, reading, is_bracketed, edit unclear))
     }
 
-    runs = longer
+    runs = longer.keys()
   }
 
   if not unclear.is_empty() {
@@ -66,12 +84,16 @@ fn Phrases.follow(
     match token {
       :between(text) => for edit run in runs { run.after.add(text) }
       :word(text, _, _) => {
-        word = Run { spelling: plain(text), is_bracketed }
-        runs = runs.flat_map(run => run.followed_by(word)) + [word]
-        runs.retain(run => @starts_any(run.spelling))
+        word = plain(text)
+        starts = runs.flat_map(run => @before_next_word(run)) + [Run { node: root, is_bracketed }]
+        runs = starts.filter_map(start => Run {
+          node: try @spell(start.node, word),
+          is_bracketed: start.is_bracketed and is_bracketed,
+        })
+
         for run in runs {
           if run.is_bracketed { continue }
-          for entry in @entries_for(run) { unclear.push_unique(entry) }
+          for entry in @nodes[run.node].entries { unclear.push_unique(entry) }
         }
       }
     }
@@ -80,32 +102,31 @@ fn Phrases.follow(
   runs
 }
 
-// With no space before it, the word may be the rest of the last one, as in "[allez=aller]-vous".
-fn Run.followed_by(self, word: Run) -> List<Run> {
-  is_bracketed = @is_bracketed and word.is_bracketed
-  mark = plain(@after)
-  apart = Run { spelling: "{@spelling} {word.spelling}", marks: @marks + [mark], is_bracketed }
-  if @after.char_list().any(c => c.is_space()) { return [apart] }
-  [apart, Run { spelling: "{@spelling}{mark}{word.spelling}", marks: @marks, is_bracketed }]
-}
+// Takes a run past what's printed after it, in each way that a phrase allows.
+fn Phrases.before_next_word(self, run: Run) -> List<Run> {
+  printed = plain(run.after)
+  var nodes = List<Size>()
 
-fn Phrases.starts_any(self, spelling: Text) -> Bool {
-  at = @sorted_spellings.partition_point(other => other < spelling)
-  @sorted_spellings.get(at) is some(next) and next.starts_with(spelling)
-}
-
-fn Phrases.entries_for(self, run: Run) -> List<Text> {
-  same_words = @by_spelling.get(run.spelling) else return []
-  same_words.filter(phrase => not phrase.is_broken_by(run.marks)).map(phrase => phrase.entry)
-}
-
-// A sentence may leave out the phrase's punctuation, but can't add any.
-fn Phrase.is_broken_by(self, marks: [Text]) -> Bool {
-  for at, printed in marks {
-    if printed.char_list().any(c => not @marks[at].char_list().has(c)) { return true }
+  // A sentence may leave out the phrase's punctuation, but can't add any.
+  for step, node in @nodes[run.node].next {
+    if step is :space(marks) and printed.char_list().all(c => marks.char_list().has(c)) {
+      nodes.push(node)
+    }
   }
 
-  false
+  // With no space before it, the next word may be the rest of this one, as in "[allez=aller]-vous".
+  if not run.after.char_list().any(c => c.is_space()) and @spell(run.node, printed) is some(node) {
+    nodes.push(node)
+  }
+
+  nodes.map(node => Run { node, is_bracketed: run.is_bracketed })
+}
+
+// Returns none if no phrase goes on with this text.
+fn Phrases.spell(self, from: Size, text: Str) -> Size? {
+  var node = from
+  for c in text.chars { node = try @nodes[node].next.get(:letter(c)) }
+  node
 }
 
 // In "[give=give up] it [up=give up] on Monday", neither bracket stands for all of its tag.

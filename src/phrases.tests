@@ -93,6 +93,12 @@ test "a sentence that's left out for its phrase doesn't make the mended one a re
   expect found.warnings.map(warning => warning.line) == [2]
 }
 
+test "a long entry that repeats itself is found in good time" {
+  entry = "or ".repeat(600).trim()
+  expect Phrases([entry]).check(entry) fails BadSentence { .. }
+  expect Phrases([entry]).check("[or.=or] ".repeat(40) + "or") succeeds
+}
+
 test "any entry can be looked for in any text" (entry: Text, text: Text) {
   Phrases(["{entry} {text}", entry]).check("{entry} [{text}={entry}] {text}") catch _ {}
 }
