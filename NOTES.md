@@ -3,8 +3,10 @@
 ## Open questions
 These were decided here. The owner may want another answer.
 
-- **Does "Yes please" have the listed "yes, please"?** Yes, since nothing stands between its words. So it needs brackets.
-- **Is a dash a minus sign before a word that only starts with a figure?** Yes, so "-5°C" isn't the listed "5°C", and needs a tag or an entry of its own. Otherwise its tile would lose the sign.
+- **Can lessons be kept from a folder that was built before lessons had codes?** No, the run exits with 2, since those pages don't say what a lesson needed. Build the course as it was once more, with nothing handed out, which gives the same exercises.
+- **What if a kept lesson has been edited by hand in the workbook or the key?** That counts as damage, so the run exits with 2 and the edit isn't lost. A workbook or key that has been removed is made again from what was saved.
+- **Which comes first, a group with no earlier build, or another group's kept lesson that now teaches other topics?** The missing build, with 2. Only mistakes that show in the course's own files come before it.
+- **What does "Catching up" show for a topic that gets some of what's owed, but not all?** The place of its first question. The rest is asked for in requests.csv.
 
 ## Rules that must always hold
 1. I'm never asked to use a word that my group hasn't been taught, unless it's explained right there, and never grammar that we haven't been taught.
@@ -16,12 +18,18 @@ These were decided here. The owner may want another answer.
 7. A listed set phrase whose words stand together is never read as separate words, unless my tutor has bracketed them that way.
 8. A figure that I have to put in order has the sign that it has in the key.
 9. Every sentence that's left out has a warning that gives its line.
+10. A lesson that my tutor has marked as handed out never changes, in workbook or key, even after a run that failed or was cut short.
+11. Whatever I'm still owed is in the first lesson that isn't kept, or else my tutor is asked for it there.
 
 ## Other rules that a user would notice
 - A gap's answer counts as printed if its letters appear anywhere in the exercise, even inside a longer word, in an English line or in the heading, whatever their case, accents and punctuation, as with "E-Mail" and "email". They may run on over spaces from the start of a word, as with "Callcenter" and "call center". So very short words are seldom gaps, and get practiced in the other exercises.
 - The workbooks are HTML, and the paper isn't known. So an untaught word is explained under every question that uses it, and the question is kept in one piece when it's printed.
 - Intervals double, and are counted in lessons: reviews fall 1, 3, 7, 15, … lessons after the teaching. Grammar is reviewed as words are.
-- A missing review doesn't move to the next lesson. It's listed for the lesson where it fell due, and the later ones keep their places.
+- A missing review is listed for the lesson where it fell due, and only becomes owed once that lesson is handed out. The later ones keep their places.
+- A review that's due on an owed topic is in both of the key's lists, and has no request apart from the one for `catch-up`.
+- A kept lesson's questions pay off what they were tagged with when it was built.
+- A kept lesson's sentence counts as seen while the bank has its text, even with another translation or other tags.
+- `handed out for` has to come after `groups`, as any `for` does. A second line for a group, or for everyone, is a mistake even if it has the same number.
 - The names that the outline lists, and figures such as 12 or €, need no teaching.
 - Headings and instructions are in English, whatever language the translations are in.
 - A sentence, translation or meaning that mixes directions, such as Hebrew with a Latin name, runs from right to left if most of the bank's sentences, or translations, have right-to-left letters.
@@ -31,17 +39,19 @@ These were decided here. The owner may want another answer.
 - Punctuation at a word's ends is part of it if it's listed that way, as with "Nr.". If it's listed both with and without, as with "Art." and "Art", it needs brackets wherever it could be either.
 - An invisible character beside a word, such as a zero-width space or a direction mark, counts as punctuation, but doesn't break a set phrase.
 - In looking for a set phrase, a contraction stands for its words in their order, so `[I'm=I+be] sorry` has "be sorry". Brackets may divide one of the phrase's words, so `[s'=si]il vous plaît` has "s'il vous plaît".
+- A set phrase's own punctuation may be left out of a sentence, so "Yes please" has the listed "yes, please", and needs brackets.
 - A warning about set phrases names each one in the sentence that needs brackets, as words.csv spells it.
 - A minus sign is also kept before a currency sign, a decimal point or a bracket, as in "-€5", "-.5" and `-[8]`. A dash that joins two figures, as in `[10]-[12]`, is no sign.
+- A dash is a minus sign before a word that only starts with a figure. So "-5°C" isn't the listed "5°C", and needs a tag or an entry of its own.
 - A name that's also in words.csv counts as a word, and has to be taught or explained.
 - A review takes one sentence, which may serve several topics. A lesson has no limit on its length.
 - Sentences with fewer words to explain are chosen first, then those that the group has seen least, then those that meet the most needs.
 - A sentence appears at most once in a lesson, but may come back in a later one. A repeat in the bank is left out with a warning.
 - A second reading of a sentence is a repeat. If "Sie kommen." is in the bank for both "you" and "they", the second is left out, and the tutor may be asked for a sentence on "sie".
 - About a third of a lesson's sentences go to each kind of exercise. Translation is into the language that's being learned.
-- A gap asks for a new or due word, in a sentence of two words or more. An ordering needs three, and drops the punctuation and the starting capital. If its shuffled words still spell the sentence, it becomes a translation.
+- A gap asks for a new, due or owed word, in a sentence of two words or more. An ordering needs three, and drops the punctuation and the starting capital. If its shuffled words still spell the sentence, it becomes a translation.
 - The key gives only the bank's sentence, though other orders and translations may be right.
-- The same course always gives the same files. A change to the bank may change any lesson, and the edition code then changes too.
+- The same course and kept lessons always give the same files. A change to the bank may change any lesson that isn't kept, and that lesson's code and the edition code then change too.
 - A course's file is refused if it's a link to one outside its folder, such as a shared bank, so that a course can't make the program read other files.
 - A run replaces its own files in the output folder, and leaves others alone, including those of a group that has been dropped.
-- A mistake in the course writes nothing. A run that's cut short may leave a workbook with no key, but never with another edition's.
+- A mistake in the course writes nothing. A run that's cut short may leave a workbook whose key has only the kept lessons, or with no key if none are kept, but never with another edition's.
