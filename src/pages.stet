@@ -25,7 +25,8 @@ fn Languages.new(course: Course) -> Languages {
   }
 }
 
-// Both show the same edition, so that a tutor can tell which key goes with a printed workbook.
+// Both show the same edition, and the same code for each lesson, so that a tutor can tell which key
+// goes with a printed workbook or sheet.
 pub fn render(course: Course, book: Workbook) -> Pages {
   languages = Languages(course)
   var lessons = List<Html>(), answers = List<Html>()
@@ -34,18 +35,27 @@ pub fn render(course: Course, book: Workbook) -> Pages {
     heading: Html = "<h2>Lesson {at + 1}{title}</h2>\n"
     exercises = exercises_html(chapter, languages)
     topics = new_topics(course, chapter, languages)
-    lessons.push("<section class='lesson'>{heading}{topics}{exercises}</section>\n")
     keys = chapter.exercises.map(each_exercise => exercise_key(each_exercise, languages))
-    answers.push("<section class='lesson'>{heading}{keys}{reviews(chapter)}</section>\n")
+    page: Html = "{topics}{exercises}"
+    key: Html = "{keys}{reviews(chapter)}"
+    code = code_of(Html.join([heading, page, key]).text())
+    lessons.push(lesson_html(heading, code, page))
+    answers.push(lesson_html(heading, code, key))
   }
 
-  edition = codec.hex(sha256.sha256(Html.join(lessons + answers).text())).first_bytes(6)
+  edition = code_of(Html.join(lessons + answers).text())
   subtitle = "for {book.group}, edition {edition}"
   key_note: Html = "<p>Other word orders and translations may be right too.</p>"
   Pages {
     workbook: document(course, "Workbook {subtitle}", "<main class='workbook'>\n{lessons}</main>"),
     key: document(course, "Key {subtitle}", "<main>{key_note}\n{answers}</main>"),
   }
+}
+
+fn code_of(html: Str) -> Text { codec.hex(sha256.sha256(html)).first_bytes(6) }
+
+fn lesson_html(heading: Html, code: Str, body: Html) -> Html {
+  "<section class='lesson'>{heading}<p class='code'>Lesson code {code}</p>\n{body}</section>\n"
 }
 
 fn document(course: Course, subtitle: Str, body: Html) -> Text {

@@ -11,6 +11,10 @@ fn pages_for(sentences: [Str]) -> Pages {
 
 fn edition(page: Str) -> Text? { (try page.cut_text("edition ").1).first_bytes(6) }
 
+fn codes(page: Str) -> List<Text> {
+  page.split_text("Lesson code ").map(rest => copy rest.cut('<').0)[1..]
+}
+
 test "the workbook has the gap and its explanation, and only the key has the answer" {
   pages = pages_for(["[Motoren=Motor] laufen.|Engines <run>.|present"])
   gap = "<li><p lang='de' dir='ltr'><span class='gap'></span> laufen.</p>"
@@ -24,7 +28,8 @@ test "the workbook has the gap and its explanation, and only the key has the ans
 
 test "a lesson starts with what it teaches" {
   page = pages_for([]).workbook
-  expect page.contains("<h2>Lesson 1: Q&amp;A</h2>\n<h3>New words</h3>")
+  code = "<p class='code'>Lesson code {codes(page)[0]}</p>"
+  expect page.contains("<h2>Lesson 1: Q&amp;A</h2>\n{code}\n<h3>New words</h3>")
   expect page.contains("Preis</b> = <bdi dir='ltr'>price</bdi>")
     and page.contains("<li>present</li>")
   expect page.count("New words") == 1
@@ -60,6 +65,20 @@ test "a workbook shares its edition with its key, and a changed answer makes a n
 
 test "a changed question makes a new edition, even if its answer is the same" {
   expect edition(pages_for(["Motor!|Engine!|"]).key) != edition(pages_for(["Motor!|Drive!|"]).key)
+}
+
+test "each lesson has a code of its own, which is the same in the workbook and the key" {
+  pages = pages_for(["Motor!|Engine!|"])
+  [first, second] = codes(pages.workbook) else panic("expected two codes")
+  expect first != second and first.size == 6 and codes(pages.key) == [first, second]
+}
+
+test "a lesson's code changes with its questions or its answers, and not with another lesson's" {
+  // Only the second lesson has the third sentence.
+  before = codes(pages_for(["Motor!|Engine!|", "Motor.|Engine.|", "Motor?|Engine?|"]).key)
+  third = each("Motor?|Drive?|", "Motor?!|Engine?|")
+  after = codes(pages_for(["Motor!|Engine!|", "Motor.|Engine.|", third]).key)
+  expect after[0] == before[0] and after[1] != before[1]
 }
 
 const hebrew: List<Text> = ["גרה", "כאן", "אוהבת"]

@@ -6,14 +6,14 @@
   h2 { margin-top: 2em; border-bottom: 2px solid; }
   h3 { font-size: 1em; margin: 1.6em 0 .6em; }
   p { margin: .15em 0; }
-  header p, .cue, .gloss { color: #444; }
+  header p, .code, .cue, .gloss { color: #444; }
   .workbook .lesson + .lesson { break-before: page; }
   .topics { columns: 2; margin: 0; padding: 0; list-style: none; }
   /* A question stays in one piece, so that its explanations are printed on the same page. */
   li { break-inside: avoid; }
   .workbook ol li { margin-bottom: 1em; }
   .cue { font-style: italic; }
-  .gloss { font-size: .85em; }
+  .code, .gloss { font-size: .85em; }
   .gap { display: inline-block; width: 9em; border-bottom: 1px solid; }
   .tile { display: inline-block; margin: .15em .1em; padding: 0 .5em; border: 1px solid #777; border-radius: .3em; }
   .line { height: 1.9em; border-bottom: 1px solid #999; }
