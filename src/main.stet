@@ -6,6 +6,7 @@ import cli
 import io
 import system
 import ./course { Course }
+import ./handout { Handout }
 import ./input { Problem }
 import ./pages
 import ./requests
@@ -46,12 +47,12 @@ fn print_problems(severity: Str, problems: [Problem]) {
 
 // The old key and requests go first, so that a run that's cut short can't leave them beside a
 // workbook that they don't describe.
-fn save(course: Course, books: [Workbook], folder: Path) {
+fn save(course: Course, books: [Workbook], lessons: [List<Handout>], folder: Path) {
   io.make_folders(folder)
   _lock = io.lock("{folder}/")
   io.remove("{folder}/{requests_file}")
-  for book in books {
-    rendered = pages.render(course, book)
+  for at, book in books {
+    rendered = pages.bind(course, book.group, lessons[at])
     key: Path = "{folder}/{book.group}-key.html"
     io.remove(key)
     io.save("{folder}/{book.group}-workbook.html", rendered.workbook)
@@ -61,16 +62,18 @@ fn save(course: Course, books: [Workbook], folder: Path) {
   io.save("{folder}/{requests_file}", requests.render(course, books))
 }
 
-fn summary(book: Workbook) -> Text {
-  questions =
-    book.chapters.sum(chapter => chapter.exercises.sum(each_one => each_one.questions.size))
-  due = book.chapters.sum(chapter => chapter.needs.count(need => need.purpose == :review))
-  missing = book.chapters.flat_map(chapter => chapter.missing)
-  included = due - missing.count(shortfall => shortfall.need.purpose == :review)
+fn summary(book: Workbook, lessons: [Handout]) -> Text {
+  var due = 0, included = 0
+  for lesson in lessons {
+    reviews = lesson.needs.filter(need => need.purpose == :review)
+    due += reviews.size
+    included += reviews.count(need => lesson.questions_on(need.topic) > 0)
+  }
+
   parts: List<Text> = [
-    questions.with_noun("question", "questions"),
+    lessons.sum(lesson => lesson.questions.size).with_noun("question", "questions"),
     "{included.with_commas()} of {due.with_noun("review", "reviews")}",
-    missing.size.with_noun("request", "requests"),
+    book.chapters.sum(chapter => chapter.missing.size).with_noun("request", "requests"),
   ]
   "{book.group}: {parts.join(", ")}"
 }
@@ -88,10 +91,11 @@ fn main() -> u8 {
 
   print_problems("warning", material.warnings)
   books = material.outline.groups.map(group => workbook.plan(material, group))
-  save(material, books, options.out.path()) catch e {
+  lessons = books.map(book => pages.lay_out(material, book))
+  save(material, books, lessons, options.out.path()) catch e {
     return io.report(exit_not_saved, "workbooks: the output is incomplete: {e}")
   }
 
-  for book in books { Console.print(summary(book)) }
+  for at, book in books { Console.print(summary(book, lessons[at])) }
   0
 }

@@ -5,6 +5,7 @@ import sha256
 import ./course { Course }
 import ./direction { Direction }
 import ./exercise { Exercise, questions_on }
+import ./handout { Handout }
 import ./outline { Topic }
 import ./question { Question }
 import ./workbook { Chapter, Workbook }
@@ -25,32 +26,48 @@ fn Languages.new(course: Course) -> Languages {
   }
 }
 
-// Both show the same edition, and the same code for each lesson, so that a tutor can tell which key
-// goes with a printed workbook or sheet.
-pub fn render(course: Course, book: Workbook) -> Pages {
+pub fn lay_out(course: Course, book: Workbook) -> List<Handout> {
   languages = Languages(course)
-  var lessons = List<Html>(), answers = List<Html>()
+  var lessons = List<Handout>()
   for at, chapter in book.chapters {
-    title = if chapter.title.is_empty() { "" } else { ": {chapter.title}" }
-    heading: Html = "<h2>Lesson {at + 1}{title}</h2>\n"
-    exercises = exercises_html(chapter, languages)
-    topics = new_topics(course, chapter, languages)
-    keys = chapter.exercises.map(each_exercise => exercise_key(each_exercise, languages))
-    page: Html = "{topics}{exercises}"
-    key: Html = "{keys}{reviews(chapter)}"
-    code = code_of(Html.join([heading, page, key]).text())
-    lessons.push(lesson_html(heading, code, page))
-    answers.push(lesson_html(heading, code, key))
+    lessons.push(lay_out_chapter(course, chapter, at, languages))
   }
 
-  edition = code_of(Html.join(lessons + answers).text())
-  subtitle = "for {book.group}, edition {edition}"
+  lessons
+}
+
+// The page and the key show the same code, so that a tutor can match a sheet with its answers.
+fn lay_out_chapter(course: Course, chapter: Chapter, lesson: Int, languages: Languages) -> Handout {
+  title = if chapter.title.is_empty() { "" } else { ": {chapter.title}" }
+  heading: Html = "<h2>Lesson {lesson + 1}{title}</h2>\n"
+  page: Html = "{new_topics(course, chapter, languages)}{exercises_html(chapter, languages)}"
+  answers = chapter.exercises.map(exercise => exercise_key(exercise, languages))
+  key: Html = "{answers}{reviews(chapter)}"
+  code = code_of(Html.join([heading, page, key]).text())
+  Handout {
+    page: lesson_html(heading, code, page).into_text(),
+    key: lesson_html(heading, code, key).into_text(),
+    needs: chapter.needs,
+    questions: chapter.exercises.flat_map(
+      exercise => exercise.questions.map(asked => handout.asked(asked.card.sentence))
+    ),
+  }
+}
+
+// Both show the same edition, so that a tutor can tell which key goes with a printed workbook.
+pub fn bind(course: Course, group: Str, lessons: [Handout]) -> Pages {
+  sheets = joined(lessons.map(lesson => lesson.page))
+  answers = joined(lessons.map(lesson => lesson.key))
+  subtitle = "for {group}, edition {code_of(Html.join([sheets, answers]).text())}"
   key_note: Html = "<p>Other word orders and translations may be right too.</p>"
   Pages {
-    workbook: document(course, "Workbook {subtitle}", "<main class='workbook'>\n{lessons}</main>"),
+    workbook: document(course, "Workbook {subtitle}", "<main class='workbook'>\n{sheets}</main>"),
     key: document(course, "Key {subtitle}", "<main>{key_note}\n{answers}</main>"),
   }
 }
+
+// A handout's HTML was escaped when it was laid out.
+fn joined(lessons: [Text]) -> Html { markup.any_html(lessons.join("")) }
 
 fn code_of(html: Str) -> Text { codec.hex(sha256.sha256(html)).first_bytes(6) }
 

@@ -1,12 +1,16 @@
 import random
 import ./samples
 
+fn render(course: Course, group: Str) -> Pages {
+  bind(course, group, lay_out(course, workbook.plan(course, group)))
+}
+
 fn pages_for(sentences: [Str]) -> Pages {
   course = samples.course_of(
     "language: de\nlesson: Q&A\nwords: Motor, Preis\ngrammar: present\nlesson: Two",
     sentences,
   )
-  render(course, workbook.plan(course, "buyers"))
+  render(course, "buyers")
 }
 
 fn edition(page: Str) -> Text? { (try page.cut_text("edition ").1).first_bytes(6) }
@@ -43,7 +47,7 @@ test "both pages say that they're UTF-8, and keep a question on one sheet with i
 
 test "a lesson needs no title" {
   course = samples.course_of("lesson:", [])
-  expect render(course, workbook.plan(course, "buyers")).key.contains("<h2>Lesson 1</h2>")
+  expect render(course, "buyers").key.contains("<h2>Lesson 1</h2>")
 }
 
 test "a lesson with no exercises says so" {
@@ -92,7 +96,7 @@ fn pages_of(names: Str, words: [Text], rows: [Text]) -> Pages {
   })
 
   expect material.warnings == []
-  render(material, workbook.plan(material, "a"))
+  render(material, "a")
 }
 
 test "a Hebrew sentence runs from right to left, even if it starts with a Latin name" {

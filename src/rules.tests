@@ -301,5 +301,6 @@ test "the pages and the requests keep every rule" (seed: u32) {
   material = course.read(model.files())
   model.check_warnings(material.warnings.map(warning => warning.describe()).join("\n").lines())
   books = groups.map(group => workbook.plan(material, group))
-  model.check(books.map(book => pages.render(material, book)), requests.render(material, books))
+  bound = books.map(book => pages.bind(material, book.group, pages.lay_out(material, book)))
+  model.check(bound, requests.render(material, books))
 }

@@ -1,0 +1,18 @@
+// A lesson as it was built. Once it has been handed out, this is all that's known of it.
+import ./outline { Topic }
+import ./selection { Need }
+import ./sentence { Sentence }
+
+// The sentence behind a question, as the bank had it then.
+pub data Asked { text: Text, translation: Text, topics: List<Topic> }
+
+pub fn asked(sentence: Sentence) -> Asked {
+  Asked { text: sentence.text(), translation: sentence.translation, topics: sentence.topics }
+}
+
+// `page` and `key` are finished HTML, so that not even a later layout can change them.
+pub data Handout { page: Text, key: Text, needs: List<Need>, questions: List<Asked> }
+
+pub fn Handout.questions_on(self, topic: Topic) -> Int {
+  @questions.count(question => question.topics.has(topic))
+}
