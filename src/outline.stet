@@ -16,6 +16,9 @@ pub data Entry { topic: Topic, group: Text?, line: Int }
 
 pub data Lesson { title: Text, entries: List<Entry> = [] }
 
+// How many lessons have been handed out. If it has no group, it's for those without their own.
+pub data HandedOut { lessons: Int, group: Text?, line: Int }
+
 pub data Outline {
   title: Text = "",
   language: Text = "",
@@ -23,7 +26,13 @@ pub data Outline {
   names: List<Text> = [],
   sentences_per_new_topic: Int = 2,
   explained_per_sentence: Int = 1,
+  handed_out: List<HandedOut> = [],
   lessons: List<Lesson> = [],
+}
+
+pub fn Outline.handed_out_to(self, group: Str) -> Int {
+  if @handed_out.first_where(given => given.group == group) is some(own) { return own.lessons }
+  @handed_out.first_where(given => given.group is none)?.lessons else 0
 }
 
 type BadLine { message: Text }
@@ -37,6 +46,12 @@ pub fn read(text: Str, edit errors: List<Problem>) -> Outline {
     outline.read_line(line, index + 1, edit settings_seen) catch bad {
       errors.push(Problem { file: input.outline_file, line: index + 1, message: bad.message })
     }
+  }
+
+  // The lessons can only be counted now, since they usually come after the settings.
+  for given in outline.handed_out.filter(it => it.lessons > outline.lessons.size) {
+    message = "the outline has only {outline.lessons.size.with_noun("lesson", "lessons")}"
+    errors.push_unique(Problem { file: input.outline_file, line: given.line, message })
   }
 
   for (is_missing, message) in [
@@ -71,11 +86,22 @@ fn Outline.read_line(edit self, line: Str, number: Int, edit settings_seen: Set<
         @lessons[@lessons.size - 1].entries.push(Entry { topic, group, line: number })
       }
     }
+  } else if kind == "handed out" {
+    @hand_out(@groups_named(audience), read_number(value, least: 0), number)
   } else {
     if settings_seen.has(label) { fail BadLine { message: "`{label}` is given twice" } }
     @read_setting(label, value)
     settings_seen.add(label)
   }
+}
+
+fn Outline.hand_out(edit self, groups: [Text?], lessons: Int, line: Int) {
+  if @handed_out.first_where(given => groups.has(given.group)) is some(earlier) {
+    audience = earlier.group.map(group => " for {group}") else ""
+    fail BadLine { message: "`handed out{audience}` is given twice" }
+  }
+
+  for group in groups { @handed_out.push(HandedOut { lessons, group, line }) }
 }
 
 // Finds the groups after a label's "for". With no "for", there's just the group none: everyone.

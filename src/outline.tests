@@ -87,3 +87,42 @@ test "a negative number of explained words is refused, since no sentence would d
 test "a label is read however its spaces were typed" {
   expect errors_in(header + "lesson: One\nwords\u{a0}for  buyers: Preis") == []
 }
+
+const three_lessons = "\nlesson: One\nlesson: Two\nlesson: Three"
+
+fn handed_out(lines: Str) -> List<Int> {
+  var errors = List<Problem>()
+  outline = read(header + lines + three_lessons, edit errors)
+  expect errors == []
+  outline.groups.map(group => outline.handed_out_to(group))
+}
+
+test "a group's own number of lessons handed out wins, whichever comes first" {
+  expect handed_out("") == [0, 0]
+  expect handed_out("Handed out: 3") == [3, 3]
+  expect handed_out("handed out for buyers: 2") == [0, 2]
+  expect handed_out("handed out: 2\nhanded out for engineers: 0") == [0, 2]
+  expect handed_out("handed out for Buyers: 3\nhanded out: 1") == [1, 3]
+  expect handed_out("handed out for buyers, engineers, buyers: 2\nhanded out: 1") == [2, 2]
+}
+
+test "what's handed out is a whole number, from 0 to the number of lessons" {
+  label = each("handed out", "handed out for buyers, engineers")
+  expect errors_in("{header}{label}: 4{three_lessons}")
+    == ["outline.txt:3: the outline has only 3 lessons"]
+  expect errors_in("{header}{label}: {each("-1", "1.5", "two", "", "1, 2")}{three_lessons}")
+    == ["outline.txt:3: expected a whole number, 0 or more"]
+}
+
+test "too many lessons handed out is a mistake even if every group has its own number" {
+  expect errors_in("{header}handed out: 4\nhanded out for engineers, buyers: 1{three_lessons}")
+    == ["outline.txt:3: the outline has only 3 lessons"]
+}
+
+test "nobody can be given two numbers of lessons handed out" {
+  expect errors_in("{header}handed out: 1\nhanded out: 2{three_lessons}")
+    == ["outline.txt:4: `handed out` is given twice"]
+  twice = "handed out for buyers: 1\nhanded out for engineers, BUYERS: {each(1, 2)}"
+  expect errors_in(header + twice + three_lessons)
+    == ["outline.txt:4: `handed out for buyers` is given twice"]
+}
