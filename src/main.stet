@@ -9,6 +9,7 @@ import ./course { Course }
 import ./handout { Handout }
 import ./input { Problem }
 import ./pages
+import ./record
 import ./requests
 import ./workbook { Workbook }
 
@@ -45,21 +46,47 @@ fn print_problems(severity: Str, problems: [Problem]) {
   }
 }
 
-// The old key and requests go first, so that a run that's cut short can't leave them beside a
-// workbook that they don't describe.
+data GroupFiles { workbook: Path, key: Path, record: Path, pending: Path }
+
+fn GroupFiles.new(folder: Path, group: Str) -> GroupFiles {
+  GroupFiles {
+    workbook: "{folder}/{group}-workbook.html",
+    key: "{folder}/{group}-key.html",
+    record: "{folder}/{group}-lessons.dat",
+    pending: "{folder}/{group}-lessons.new",
+  }
+}
+
+fn read_if_there(file: Path) -> List<u8>? {
+  some(io.read(file)) catch io.Error { reason: :missing, .. } { none }
+}
+
+// The old requests go first, so that a run that's cut short can't leave them beside a workbook that
+// they don't describe.
 fn save(course: Course, books: [Workbook], lessons: [List<Handout>], folder: Path) {
   io.make_folders(folder)
   _lock = io.lock("{folder}/")
   io.remove("{folder}/{requests_file}")
   for at, book in books {
-    rendered = pages.bind(course, book.group, lessons[at])
-    key: Path = "{folder}/{book.group}-key.html"
-    io.remove(key)
-    io.save("{folder}/{book.group}-workbook.html", rendered.workbook)
-    io.save(key, rendered.key)
+    save_group(course, book, lessons[at], GroupFiles(folder, book.group))
   }
 
   io.save("{folder}/{requests_file}", requests.render(course, books))
+}
+
+// Wherever this is cut short, the workbook has its record, and isn't beside another edition's key.
+fn save_group(course: Course, book: Workbook, lessons: [Handout], files: GroupFiles) {
+  if read_if_there(files.pending) is some(left)
+      and record.is_in_force(left, read_if_there(files.workbook)) {
+    io.rename(files.pending, files.record)
+  }
+
+  bound = pages.bind(course, book.group, lessons)
+  io.save(files.pending, record.encode(lessons))
+  io.remove(files.key)
+  io.save(files.workbook, bound.workbook)
+  io.save(files.key, bound.key)
+  io.rename(files.pending, files.record)
 }
 
 fn summary(book: Workbook, lessons: [Handout]) -> Text {

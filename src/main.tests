@@ -216,7 +216,7 @@ test "a failing disk exits with 3, and leaves no file that contradicts another" 
     _ = run_command("course out")
     old_files = output()
 
-    set_disk_fault(:error_after(each(0..16)), optional: true)
+    set_disk_fault(:error_after(each(0..24)), optional: true)
     exit_code = run_command("revised out").exit_code
     set_disk_fault(:ok)
     left = output()

@@ -75,6 +75,14 @@ fn lesson_html(heading: Html, code: Str, body: Html) -> Html {
   "<section class='lesson'>{heading}<p class='code'>Lesson code {code}</p>\n{body}</section>\n"
 }
 
+const lesson_start = "<section class='lesson'>"
+
+// Takes a workbook or a key apart again. The tutor's text is escaped, so it can't pass for a tag.
+pub fn lessons_in(page: [u8]) -> List<Text> {
+  html = page.utf8_lossy()
+  html.cut_text("</main>").0.split_text(lesson_start).map(rest => lesson_start + rest)[1..]
+}
+
 fn document(course: Course, subtitle: Str, body: Html) -> Text {
   page: Html = """
     <!doctype html>

@@ -1,0 +1,80 @@
+import ./samples
+import ./workbook
+
+data Build { lessons: List<Handout>, files: Found }
+
+// The two lessons have the sentence, or else none.
+fn build(sentences: [Str]) -> Build {
+  course = samples.course_of("lesson: One\nwords: Motor\nlesson: Two", sentences)
+  lessons = pages.lay_out(course, workbook.plan(course, "buyers"))
+  bound = pages.bind(course, "buyers", lessons)
+  files = Found {
+    record: encode(lessons),
+    pending: none,
+    workbook: bound.workbook.into_bytes(),
+    key: bound.key.into_bytes(),
+  }
+
+  Build { lessons, files }
+}
+
+fn earlier() -> Build { build(["Motor!|Engine!|"]) }
+fn later() -> Build { build(["Motor?|Engine?|"]) }
+
+test "any lessons read back as they were saved" (lessons: List<Handout>) {
+  expect decode(encode(lessons)) == lessons
+}
+
+test "finds as many lessons as were built, and no more" {
+  built = earlier()
+  count = each(1, 2)
+  expect first_lessons(built.files, count) == built.lessons[..count]
+  expect first_lessons(built.files, 3) fails :not_built
+  expect first_lessons(Found { ..built.files, record: none }, 1) fails :not_built
+}
+
+test "a record with any byte changed, or cut off anywhere, is damaged" {
+  files = earlier().files
+  saved = files.record else panic("no record")
+  for at in 0..saved.size {
+    var changed = copy saved
+    changed[at] ^= 1
+    expect first_lessons(Found { ..files, record: changed }, 1) fails :damaged
+    expect first_lessons(Found { ..files, record: copy saved[..at] }, 1) fails :damaged
+  }
+}
+
+fn edited(page: List<u8>?, word: Str) -> List<u8>? { (try page).replace(word, "Hand") }
+
+test "an edit by hand is only refused in a lesson that's to be kept" {
+  built = earlier()
+  in_workbook = Found { ..built.files, workbook: edited(built.files.workbook, "Two") }
+  in_key = Found { ..built.files, key: edited(built.files.key, "Two") }
+  expect first_lessons(in_workbook, 2) fails :edited_workbook
+  expect first_lessons(in_key, 2) fails :edited_key
+  expect first_lessons(each(in_workbook, in_key), 1) == built.lessons[..1]
+}
+
+test "a workbook or a key that has been removed takes no lesson with it" {
+  built = earlier()
+  files = Found {
+    ..built.files,
+    workbook: each(built.files.workbook, none),
+    key: each(built.files.key, none),
+  }
+
+  expect first_lessons(files, 2) == built.lessons
+}
+
+test "after a run that was cut short, the lessons are those of the workbook that's there" {
+  cut_short = Found { ..earlier().files, pending: later().files.record, key: none }
+  expect first_lessons(cut_short, 2) == earlier().lessons
+  expect first_lessons(Found { ..cut_short, workbook: later().files.workbook }, 2)
+    == later().lessons
+  expect first_lessons(Found { ..cut_short, workbook: none }, 2) fails :lost_workbook
+  expect first_lessons(Found { ..cut_short, workbook: none, record: none }, 2) fails :not_built
+
+  // It makes no difference how far the run got if it had the same lessons.
+  expect first_lessons(Found { ..cut_short, workbook: none, pending: cut_short.record }, 2)
+    == earlier().lessons
+}
