@@ -1,4 +1,5 @@
 // A lesson as it was built. Once it has been handed out, this is all that's known of it.
+import ./bank { Bank }
 import ./outline { Topic }
 import ./selection { Need }
 import ./sentence { Sentence }
@@ -15,4 +16,15 @@ pub data Handout { page: Text, key: Text, needs: List<Need>, questions: List<Ask
 
 pub fn Handout.questions_on(self, topic: Topic) -> Int {
   @questions.count(question => question.topics.has(topic))
+}
+
+// How often the lessons have each of the bank's sentences. They're matched by their text, since
+// their places in the bank change.
+pub fn times_seen(kept: [Handout], bank: Bank) -> List<Int> {
+  var times = Map<Text, Int>()
+  for lesson in kept {
+    for question in lesson.questions { times.increment(question.text) }
+  }
+
+  bank.sentences.map(sentence => times.get(sentence.text()) else 0)
 }

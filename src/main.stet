@@ -8,6 +8,7 @@ import system
 import ./course { Course }
 import ./handout { Handout }
 import ./input { Problem }
+import ./outline { Outline }
 import ./pages
 import ./record
 import ./requests
@@ -61,11 +62,56 @@ fn read_if_there(file: Path) -> List<u8>? {
   some(io.read(file)) catch io.Error { reason: :missing, .. } { none }
 }
 
+// Has a line for each group whose lessons can't be kept.
+data CantKeep { reasons: List<Text> }
+
+fn cant_keep(outline: Outline, group: Str, reason: Str) -> Text {
+  "can't keep {outline.handed_out_to(group).with_noun("lesson", "lessons")} for {group}: {reason}"
+}
+
+// A run that needs an earlier build doesn't make the folder, since it would then have to fail.
+fn lock_folder(outline: Outline, folder: Path) -> io.Lock {
+  keeping = outline.groups.filter(group => outline.handed_out_to(group) > 0)
+  if keeping.is_empty() { io.make_folders(folder) }
+  io.lock("{folder}/") catch e {
+    if keeping.is_empty() { fail e }
+    fail CantKeep { reasons: keeping.map(group => cant_keep(outline, group, "{e}")) }
+  }
+}
+
+fn read_first_lessons(files: GroupFiles, count: Size) -> List<Handout> {
+  if count == 0 { return [] }
+  found = record.Found {
+    record: read_if_there(files.record),
+    pending: read_if_there(files.pending),
+    workbook: read_if_there(files.workbook),
+    key: read_if_there(files.key),
+  }
+
+  record.first_lessons(found, count)
+}
+
+// Returns each group's kept lessons, in the order of the groups.
+fn read_kept(outline: Outline, folder: Path) -> List<List<Handout>> {
+  var kept = List<List<Handout>>(), reasons = List<Text>()
+  for group in outline.groups {
+    kept.push(read_first_lessons(GroupFiles(folder, group), outline.handed_out_to(group))) catch e {
+      reason: Text = match e {
+        record.Trouble(trouble) => trouble.message
+        io.Error(unreadable) => "{unreadable}"
+      }
+
+      reasons.push(cant_keep(outline, group, reason))
+    }
+  }
+
+  if not reasons.is_empty() { fail CantKeep { reasons } }
+  kept
+}
+
 // The old requests go first, so that a run that's cut short can't leave them beside a workbook that
 // they don't describe.
 fn save(course: Course, books: [Workbook], lessons: [List<Handout>], folder: Path) {
-  io.make_folders(folder)
-  _lock = io.lock("{folder}/")
   io.remove("{folder}/{requests_file}")
   for at, book in books {
     save_group(course, book, lessons[at], GroupFiles(folder, book.group))
@@ -97,12 +143,28 @@ fn summary(book: Workbook, lessons: [Handout]) -> Text {
     included += reviews.count(need => lesson.questions_on(need.topic) > 0)
   }
 
-  parts: List<Text> = [
+  var parts: List<Text> = [
     lessons.sum(lesson => lesson.questions.size).with_noun("question", "questions"),
     "{included.with_commas()} of {due.with_noun("review", "reviews")}",
     book.chapters.sum(chapter => chapter.missing.size).with_noun("request", "requests"),
   ]
+  if not book.kept.is_empty() {
+    parts.push(book.kept.size.with_noun("lesson kept", "lessons kept"))
+  }
+
   "{book.group}: {parts.join(", ")}"
+}
+
+// Returns each group's summary. The folder stays locked, so that no other run can replace a lesson
+// between its being read and being saved again.
+fn rebuild(course: Course, folder: Path) -> List<Text> {
+  groups = course.outline.groups
+  _lock = lock_folder(course.outline, folder)
+  kept = read_kept(course.outline, folder)
+  books = List.filled_by(groups.size, at => workbook.plan(course, groups[at], kept[at]))
+  lessons = books.map(book => pages.lay_out(course, book))
+  save(course, books, lessons, folder)
+  List.filled_by(books.size, at => summary(books[at], lessons[at]))
 }
 
 fn main() -> u8 {
@@ -117,12 +179,17 @@ fn main() -> u8 {
   }
 
   print_problems("warning", material.warnings)
-  books = material.outline.groups.map(group => workbook.plan(material, group))
-  lessons = books.map(book => pages.lay_out(material, book))
-  save(material, books, lessons, options.out.path()) catch e {
-    return io.report(exit_not_saved, "workbooks: the output is incomplete: {e}")
+  summaries = rebuild(material, options.out.path()) catch e {
+    match e {
+      CantKeep(refusal) => {
+        for reason in refusal.reasons { Log.line(system.unquoted_line("workbooks: {reason}")) }
+        return exit_unreadable
+      }
+      io.Error(cause) =>
+        return io.report(exit_not_saved, "workbooks: the output is incomplete: {cause}")
+    }
   }
 
-  for at, book in books { Console.print(summary(book, lessons[at])) }
+  for line in summaries { Console.print(line) }
   0
 }

@@ -1,7 +1,8 @@
 // These tests run the real main on a simulated machine.
 import csv
 import server/scenarios {
-  CommandResult, check_concurrent, read_file, run_command, set_disk_fault, write_file,
+  CommandResult, check_concurrent, read_file, read_file_bytes, remove_file, run_command,
+  set_disk_fault, write_file,
 }
 import ./pages { Pages }
 import ./rules
@@ -261,4 +262,151 @@ test "a kill or a power cut leaves no file that contradicts another" with scenar
 
 test "two runs at once act as if one ran after the other" with scenarios {
   with_course(() => check_concurrent("course out", "revised out"))
+}
+
+const weekly_lessons = """
+  lesson: One
+  words: kommen
+
+  lesson: Two
+  words: warten
+  words for buyers: zahlen
+
+  lesson: Three
+  words: lachen
+
+  lesson: Revision
+  """
+
+const weekly_words =
+  "word,meaning\nkommen,to come\nwarten,to wait\nzahlen,to pay\nlachen,to laugh\n"
+
+const coming = "Anna [kommt=kommen].,Anna is coming.,\nPaul [kommt=kommen].,Paul is coming.,\n"
+
+const first_week = "Anna [wartet=warten].,Anna is waiting.,\n"
+  + "Anna [lacht=lachen].,Anna is laughing.,\nPaul [lacht=lachen].,Paul is laughing.,\n"
+
+const written_since =
+  "Paul [wartet=warten].,Paul is waiting.,\nAnna [zahlt=zahlen].,Anna is paying.,\n"
+
+const full_bank = coming + first_week + written_since
+
+// The settings start on line 5.
+fn write_week(settings: Str, bank: Str, lessons: Str = weekly_lessons, folder: Str = "course") {
+  header = "title: German at Work\ngroups: engineers, buyers\nnames: Anna, Paul\n"
+    + "explained words per sentence: 0"
+  write_file("{folder}/outline.txt", "{header}\n{settings}\n{lessons}")
+  write_file("{folder}/words.csv", weekly_words)
+  write_file("{folder}/sentences.csv", "sentence,translation,grammar\n{bank}")
+}
+
+fn build_week(settings: Str, bank: Str, lessons: Str = weekly_lessons) -> CommandResult {
+  write_week(settings, bank, lessons)
+  run_command("course out")
+}
+
+// Starts with a build that's short of sentences on "warten" and "zahlen".
+fn after_first_week(scene: fn()) {
+  with_course(() => {
+    expect build_week("", coming + first_week).stdout.lines() == [
+      "engineers: 9 questions, 4 of 4 reviews, 1 request",
+      "buyers: 9 questions, 4 of 5 reviews, 3 requests",
+    ]
+    scene()
+  })
+}
+
+// The group's first lessons, each as its workbook and its key have it.
+fn first_lessons(group: Str, count: Int) -> List<(Text, Text)> {
+  sheets = rules.lessons_in(saved("{group}-workbook.html"))
+  answers = rules.lessons_in(saved("{group}-key.html"))
+  List.filled_by(count, at => (sheets[at], answers[at]))
+}
+
+fn whole_folder() -> List<List<u8>?> {
+  var files = [read_file_bytes("out/requests.csv")].map(it => it)
+  for group in ["engineers", "buyers"] {
+    for name in ["workbook.html", "key.html", "lessons.dat", "lessons.new"] {
+      files.push(read_file_bytes("out/{group}-{name}"))
+    }
+  }
+
+  files
+}
+
+test "a kept lesson outlasts new sentences, meanings, titles and settings" with scenarios {
+  after_first_week(() => {
+    before = first_lessons("buyers", 3)
+    settings = "handed out: 2\nlanguage: de\nsentences per new topic: 1"
+    write_week(settings, written_since + first_week + coming, weekly_lessons.replace("T", "Part T"))
+    write_file("course/words.csv", weekly_words.replace("to ", ""))
+    run = run_command("course out")
+    expect run.exit_code == 0 and run.stdout.count(", 2 lessons kept\n") == 2
+    expect first_lessons("buyers", 2) == before[..2]
+    expect first_lessons("buyers", 3)[2].0.starts_with("<h2>Lesson 3: Part Three</h2>")
+    expect not saved("requests.csv").contains("buyers,2,")
+  })
+}
+
+test "with the number lowered, the lessons after it are built afresh" with scenarios {
+  after_first_week(() => {
+    expect build_week("handed out: 4", full_bank).stdout.lines() == [
+      "engineers: 9 questions, 4 of 4 reviews, 0 requests, 4 lessons kept",
+      "buyers: 9 questions, 4 of 5 reviews, 0 requests, 4 lessons kept",
+    ]
+    expect build_week("handed out for buyers: 1", full_bank).stdout.lines() == [
+      "engineers: 10 questions, 4 of 4 reviews, 0 requests",
+      "buyers: 12 questions, 5 of 5 reviews, 1 request, 1 lesson kept",
+    ]
+  })
+}
+
+test "without an earlier build, the run exits with 2 and makes no folder" with scenarios {
+  with_course(() => {
+    expect build_week("handed out for buyers: 1", full_bank) == CommandResult {
+      exit_code: 2,
+      stderr: "workbooks: can't keep 1 lesson for buyers: \"out/\": no such file or folder\n",
+    }
+
+    expect build_week("handed out: 5", full_bank) == CommandResult {
+      exit_code: 1,
+      stderr: "error: outline.txt:5: the outline has only 4 lessons\n",
+    }
+
+    // This would find the folder, if either of those had made it.
+    expect build_week("handed out: 1", full_bank).stderr.count("no such file or folder") == 2
+  })
+}
+
+fn expect_refusal(settings: Str, lessons: Str, reason: Str) {
+  before = whole_folder()
+  expect build_week(settings, full_bank, lessons)
+    == CommandResult { exit_code: 2, stderr: "workbooks: can't keep {reason}\n" }
+  expect whole_folder() == before
+}
+
+test "a lesson that was never built, or is damaged, exits with 2 and changes nothing"
+    with scenarios {
+  after_first_week(() => {
+    not_built = "the output folder has no earlier build of that many"
+    expect_refusal(
+      "handed out for buyers: 5",
+      weekly_lessons + "\nlesson: Five",
+      "5 lessons for buyers: {not_built}",
+    )
+
+    write_file("out/buyers-lessons.dat", "")
+    expect_refusal(
+      "handed out: 2",
+      weekly_lessons,
+      "2 lessons for buyers: what was saved of them is damaged",
+    )
+
+    remove_file("out/buyers-lessons.dat")
+    expect_refusal("handed out: 2", weekly_lessons, "2 lessons for buyers: {not_built}")
+
+    // A group with nothing handed out doesn't need its record.
+    write_file("out/buyers-lessons.{each("dat", "new")}", "damaged")
+    expect build_week("handed out for engineers: 2", full_bank).exit_code == 0
+  })
 }

@@ -26,20 +26,19 @@ fn Languages.new(course: Course) -> Languages {
   }
 }
 
+// Returns all of the group's lessons, starting with the kept ones.
 pub fn lay_out(course: Course, book: Workbook) -> List<Handout> {
-  languages = Languages(course)
-  var lessons = List<Handout>()
-  for at, chapter in book.chapters {
-    lessons.push(lay_out_chapter(course, chapter, at, languages))
-  }
+  claim result.size == book.kept.size + book.chapters.size
+  claim result[..book.kept.size] == book.kept
 
-  lessons
+  languages = Languages(course)
+  book.kept + book.chapters.map(chapter => lay_out_chapter(course, chapter, languages))
 }
 
 // The page and the key show the same code, so that a tutor can match a sheet with its answers.
-fn lay_out_chapter(course: Course, chapter: Chapter, lesson: Int, languages: Languages) -> Handout {
+fn lay_out_chapter(course: Course, chapter: Chapter, languages: Languages) -> Handout {
   title = if chapter.title.is_empty() { "" } else { ": {chapter.title}" }
-  heading: Html = "<h2>Lesson {lesson + 1}{title}</h2>\n"
+  heading: Html = "<h2>Lesson {chapter.lesson + 1}{title}</h2>\n"
   page: Html = "{new_topics(course, chapter, languages)}{exercises_html(chapter, languages)}"
   answers = chapter.exercises.map(exercise => exercise_key(exercise, languages))
   key: Html = "{answers}{reviews(chapter)}"

@@ -19,13 +19,13 @@ const columns: List<Text> = [
   "untaught in it",
 ]
 
-// Has a row for each need that a lesson of a workbook doesn't meet.
+// Has a row for each need that a lesson of a workbook doesn't meet, unless that lesson is kept.
 pub fn render(course: Course, books: [Workbook]) -> Text {
   var sheet = csv.Writer.for_people(',')
   sheet.write_row(columns)
   for book in books {
-    for lesson, chapter in book.chapters {
-      level = workbook.level_at(course, book.syllabus, lesson)
+    for chapter in book.chapters {
+      level = workbook.level_at(course, book.syllabus, chapter.lesson)
       for shortfall in chapter.missing {
         sheet.write_row(row(course, book.group, level, shortfall))
       }

@@ -158,6 +158,8 @@ fn parts(html: Str, open: Str, close: Str) -> List<Text> {
   html.split_text(open).map(part => copy part.cut_text(close).0)[1..]
 }
 
+pub fn lessons_in(page: Str) -> List<Text> { parts(page, "<section class='lesson'>", "</main>") }
+
 fn visible(html: Str) -> Text { parts(">{html}", ">", "<").join("") }
 
 fn spelling(text: Str) -> Text { text.lower_ascii().replace("-", "") }
@@ -276,8 +278,8 @@ fn Model.check_book(self, book: Pages, group: Text) -> List<Text> {
   expect subtitle.starts_with("for {group}, edition ")
   expect parts(book.key, "</h1><p>Key ", "</p>") == [subtitle]
 
-  lessons = parts(book.workbook, "<section class='lesson'>", "</main>")
-  keys = parts(book.key, "<section class='lesson'>", "</main>")
+  lessons = lessons_in(book.workbook)
+  keys = lessons_in(book.key)
   expect lessons.size == lesson_count and keys.size == lesson_count
   var expected = List<Text>()
   for lesson in 0..lesson_count {

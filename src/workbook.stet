@@ -1,7 +1,8 @@
-// Plans one group's workbook, a chapter for each lesson.
+// Plans one group's workbook, a chapter for each lesson that hasn't been handed out.
 import ./arrangement
 import ./course { Course }
 import ./exercise { Exercise, is_asked, questions_on }
+import ./handout { Handout }
 import ./outline { Topic }
 import ./question { Card }
 import ./selection { Level, Need }
@@ -11,48 +12,57 @@ import ./syllabus { Syllabus }
 pub data Shortfall { need: Need, sentences: Int }
 
 pub data Chapter {
+  lesson: Size,
   title: Text,
   needs: List<Need>,
   exercises: List<Exercise>,
   missing: List<Shortfall>,
 }
 
-pub data Workbook { group: Text, syllabus: Syllabus, chapters: List<Chapter> }
+// The chapters are for the lessons that come after the kept ones.
+pub data Workbook { group: Text, syllabus: Syllabus, kept: List<Handout>, chapters: List<Chapter> }
 
-pub fn plan(course: Course, group: Str) -> Workbook {
+pub fn plan(course: Course, group: Str, kept: [Handout] = []) -> Workbook {
+  require kept.size <= course.outline.lessons.size
   claim identical(result.syllabus, Syllabus.new(course.outline.lessons, group))
-  claim result.group == group and result.chapters.size == course.outline.lessons.size
-  claim every lesson, chapter in result.chapters {
-    uses_only_what_is_known(chapter, course, result.syllabus, lesson)
+  claim result.group == group and result.kept == kept
+  claim kept.size + result.chapters.size == course.outline.lessons.size
+  claim every at, chapter in result.chapters { chapter.lesson == kept.size + at }
+  claim every chapter in result.chapters {
+    uses_only_what_is_known(chapter, course, result.syllabus, chapter.lesson)
   }
 
-  claim every lesson, chapter in result.chapters {
-    accounts_for_reviews(chapter, result.syllabus, lesson)
+  claim every chapter in result.chapters {
+    accounts_for_reviews(chapter, result.syllabus, chapter.lesson)
   }
 
-  claim every lesson, chapter in result.chapters {
-    lists_its_needs(chapter, course, result.syllabus, lesson)
+  claim every chapter in result.chapters {
+    lists_its_needs(chapter, course, result.syllabus, chapter.lesson)
   }
 
   claim every chapter in result.chapters {
     is_missing_exactly(chapter.missing, chapter.needs, chapter.exercises)
   }
 
-  claim every lesson, chapter in result.chapters {
-    asks_only_for_what_is_lacking(chapter, course, level_at(course, result.syllabus, lesson))
+  claim every chapter in result.chapters {
+    asks_only_for_what_is_lacking(
+      chapter,
+      course,
+      level_at(course, result.syllabus, chapter.lesson),
+    )
   }
 
-  claim every lesson, chapter in result.chapters {
-    draws_on_the_bank(chapter, course, level_at(course, result.syllabus, lesson))
+  claim every chapter in result.chapters {
+    draws_on_the_bank(chapter, course, level_at(course, result.syllabus, chapter.lesson))
   }
 
   syllabus = Syllabus.new(course.outline.lessons, group)
-  var chapters = List<Chapter>(), times_used = List.filled(course.bank.sentences.size, 0)
-  for lesson in 0..course.outline.lessons.size {
+  var chapters = List<Chapter>(), times_used = handout.times_seen(kept, course.bank)
+  for lesson in kept.size..course.outline.lessons.size {
     chapters.push(plan_chapter(course, level_at(course, syllabus, lesson), edit times_used))
   }
 
-  Workbook { group, syllabus, chapters }
+  Workbook { group, syllabus, kept, chapters }
 }
 
 spec fn uses_only_what_is_known(
@@ -131,6 +141,7 @@ pub fn level_at(course: Course, syllabus: Syllabus, lesson: Size) -> Level {
 }
 
 fn plan_chapter(course: Course, level: Level, edit times_used: List<Int>) -> Chapter {
+  claim result.lesson == level.lesson
   claim uses_only_what_is_known(result, course, level.syllabus, level.lesson)
   claim accounts_for_reviews(result, level.syllabus, level.lesson)
   claim lists_its_needs(result, course, level.syllabus, level.lesson)
@@ -160,7 +171,8 @@ fn plan_chapter(course: Course, level: Level, edit times_used: List<Int>) -> Cha
     selection.has_all_on(shortfall.need.topic, course.bank, level, chosen)
   }
 
-  Chapter { title: course.outline.lessons[level.lesson].title, needs, exercises, missing }
+  title = course.outline.lessons[level.lesson].title
+  Chapter { lesson: level.lesson, title, needs, exercises, missing }
 }
 
 // This looks at the finished exercises, so it doesn't matter how their sentences were chosen.

@@ -1,3 +1,4 @@
+import ./pages
 import ./samples
 import ./selection { Purpose }
 
@@ -49,4 +50,17 @@ test "once every sentence has been seen, the least seen comes back" {
   course = samples.course_of(lessons + "\nlesson:".repeat(4), ["Hier.|x|", "Hier!|x|"])
   expect plan(course, "buyers").chapters.flat_map(sentences_in)
     == ["Hier.", "Hier!", "Hier.", "Hier!"]
+}
+
+// The buyers' first lessons, as they're built with nothing handed out.
+fn built_from(course: Course, count: Int) -> List<Handout> {
+  pages.lay_out(course, plan(course, "buyers"))[..count]
+}
+
+test "a kept lesson's sentences count as seen, wherever they now are in the bank" {
+  kept = built_from(samples.course_of(lessons, ["Hier.|x|"]), 1)
+  seen = each("Hier.|x|", "Hier.|reworded|")
+  bank = each([seen, "Hier!|x|"], ["Hier!|x|", seen])
+  expect sentences_in(plan(samples.course_of(lessons, bank), "buyers", kept).chapters[0])
+    == ["Hier!"]
 }
