@@ -5,13 +5,15 @@
 import cli
 import io
 import system
-import ./course { Course }
+import ./changes
+import ./course { Course, Mistakes }
 import ./handout { Handout }
 import ./input { Problem }
 import ./outline { Outline }
 import ./pages
 import ./record
 import ./requests
+import ./syllabus { Syllabus }
 import ./workbook { Workbook }
 
 // Builds language workbooks from lesson outlines and a bank of sentences.
@@ -109,6 +111,18 @@ fn read_kept(outline: Outline, folder: Path) -> List<List<Handout>> {
   kept
 }
 
+// Fails if a kept lesson now teaches other topics, and warns if its sentences have changed.
+fn check_kept(course: Course, kept: [List<Handout>]) {
+  var errors = List<Problem>(), warnings = List<Problem>()
+  for at, group in course.outline.groups {
+    errors.append(changes.in_topics(kept[at], Syllabus.new(course.outline.lessons, group), group))
+    warnings.append(changes.in_sentences(kept[at], course.bank, group))
+  }
+
+  if not errors.is_empty() { fail Mistakes { errors } }
+  print_problems("warning", warnings)
+}
+
 // The old requests go first, so that a run that's cut short can't leave them beside a workbook that
 // they don't describe.
 fn save(course: Course, books: [Workbook], lessons: [List<Handout>], folder: Path) {
@@ -161,6 +175,7 @@ fn rebuild(course: Course, folder: Path) -> List<Text> {
   groups = course.outline.groups
   _lock = lock_folder(course.outline, folder)
   kept = read_kept(course.outline, folder)
+  check_kept(course, kept)
   books = List.filled_by(groups.size, at => workbook.plan(course, groups[at], kept[at]))
   lessons = books.map(book => pages.lay_out(course, book))
   save(course, books, lessons, folder)
@@ -181,6 +196,10 @@ fn main() -> u8 {
   print_problems("warning", material.warnings)
   summaries = rebuild(material, options.out.path()) catch e {
     match e {
+      Mistakes(mistakes) => {
+        print_problems("error", mistakes.errors)
+        return exit_bad_course
+      }
       CantKeep(refusal) => {
         for reason in refusal.reasons { Log.line(system.unquoted_line("workbooks: {reason}")) }
         return exit_unreadable

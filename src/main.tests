@@ -410,3 +410,30 @@ test "a lesson that was never built, or is damaged, exits with 2 and changes not
     expect build_week("handed out for engineers: 2", full_bank).exit_code == 0
   })
 }
+
+test "a kept lesson that now teaches other topics exits with 1, and changes nothing"
+    with scenarios {
+  after_first_week(() => {
+    before = whole_folder()
+    lessons = weekly_lessons.replace("zahlen", "zahlen, lachen")
+    expect build_week("handed out: 2", full_bank, lessons) == CommandResult {
+      exit_code: 1,
+      stderr: "error: outline.txt: lesson 2 has been handed out to buyers, "
+        + "but now also teaches them \"lachen\"\n",
+    }
+
+    expect whole_folder() == before
+    expect build_week("handed out: 2\nhanded out for buyers: 1", full_bank, lessons).exit_code == 0
+  })
+}
+
+test "a kept sentence that has left the bank is only a warning" with scenarios {
+  after_first_week(() => {
+    before = first_lessons("buyers", 1)
+    run = build_week("handed out for buyers: 1", full_bank.replace("Paul is coming", "Paul comes"))
+    expect run.exit_code == 0 and first_lessons("buyers", 1) == before
+    expect run.stderr
+      == "warning: sentences.csv: lesson 1 for buyers keeps \"Paul kommt.\", "
+        + "which is no longer in the bank as \"Paul is coming.\"\n"
+  })
+}
