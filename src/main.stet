@@ -134,7 +134,8 @@ fn save(course: Course, books: [Workbook], lessons: [List<Handout>], folder: Pat
   io.save("{folder}/{requests_file}", requests.render(course, books))
 }
 
-// Wherever this is cut short, the workbook has its record, and isn't beside another edition's key.
+// Wherever this is cut short, the workbook has its record and the kept lessons have their answers,
+// and no key is beside another edition's workbook.
 fn save_group(course: Course, book: Workbook, lessons: [Handout], files: GroupFiles) {
   if read_if_there(files.pending) is some(left)
       and record.is_in_force(left, read_if_there(files.workbook)) {
@@ -143,7 +144,12 @@ fn save_group(course: Course, book: Workbook, lessons: [Handout], files: GroupFi
 
   bound = pages.bind(course, book.group, lessons)
   io.save(files.pending, record.encode(lessons))
-  io.remove(files.key)
+  if book.kept.is_empty() {
+    io.remove(files.key)
+  } else {
+    io.save(files.key, pages.stopgap_key(course, book.group, book.kept))
+  }
+
   io.save(files.workbook, bound.workbook)
   io.save(files.key, bound.key)
   io.rename(files.pending, files.record)

@@ -437,3 +437,60 @@ test "a kept sentence that has left the bank is only a warning" with scenarios {
         + "which is no longer in the bank as \"Paul is coming.\"\n"
   })
 }
+
+// Checks what a run left, which had the first lesson to keep and may not have finished. Then hands
+// out the whole workbook that's there, and checks that another course doesn't change it.
+fn expect_nothing_lost(kept: [(Text, Text)]) {
+  expect first_lessons("engineers", 1) + first_lessons("buyers", 1) == kept
+  books = ["engineers", "buyers"].map(group => (group, saved("{group}-workbook.html")))
+  for (group, book) in books {
+    key = saved("{group}-key.html")
+    expect rules.lessons_in(key).size == 1 and not key.contains("edition")
+      or edition_of(key) == edition_of(book)
+  }
+
+  expect build_week("handed out: 4", coming).exit_code == 0
+  expect first_lessons("engineers", 1) + first_lessons("buyers", 1) == kept
+  for (group, book) in books {
+    expect saved("{group}-workbook.html") == book
+    expect edition_of(saved("{group}-key.html")) == edition_of(book)
+  }
+}
+
+fn edition_of(page: Str) -> Text? { (try page.cut_text("edition ").1).first_bytes(6) }
+
+test "a kill or a power cut changes no lesson that has been handed out" with scenarios {
+  set_time_limit(120s)
+  after_first_week(() => {
+    kept = first_lessons("engineers", 1) + first_lessons("buyers", 1)
+    write_week("handed out: 1", first_week + written_since)
+    _ = simulate(() => run_command("course out").exit_code)
+    expect_nothing_lost(kept)
+  })
+}
+
+test "nor do two runs in a row on a failing disk" with scenarios {
+  set_time_limit(120s)
+  after_first_week(() => {
+    kept = first_lessons("engineers", 1) + first_lessons("buyers", 1)
+
+    // The first stops anywhere in the engineers' files, and the second before their workbook.
+    for (bank, syncs) in [(first_week + written_since, each(0..12)), (full_bank, each(0..7))] {
+      write_week("handed out: 1", bank)
+      set_disk_fault(:error_after(syncs))
+      expect run_command("course out").exit_code == 3
+      set_disk_fault(:ok)
+    }
+
+    expect_nothing_lost(kept)
+  })
+}
+
+test "a run that keeps lessons and one that replaces them act one after the other" with scenarios {
+  set_time_limit(120s)
+  after_first_week(() => {
+    write_week("handed out: 2", full_bank)
+    write_week("", first_week + written_since, folder: "revised")
+    check_concurrent("course out", "revised out")
+  })
+}

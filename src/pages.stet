@@ -12,6 +12,8 @@ import ./workbook { Chapter, Workbook }
 
 const style: Html = embed "style.html"
 
+const key_note: Html = "<p>Other word orders and translations may be right too.</p>"
+
 pub data Pages { workbook: Text, key: Text }
 
 // The code of the language that's being learned, and the ways that it and the translations run.
@@ -58,12 +60,20 @@ pub fn bind(course: Course, group: Str, lessons: [Handout]) -> Pages {
   sheets = joined(lessons.map(lesson => lesson.page))
   answers = joined(lessons.map(lesson => lesson.key))
   subtitle = "for {group}, edition {code_of(Html.join([sheets, answers]).text())}"
-  key_note: Html = "<p>Other word orders and translations may be right too.</p>"
   Pages {
     workbook: document(course, "Workbook {subtitle}", "<main class='workbook'>\n{sheets}</main>"),
     key: document(course, "Key {subtitle}", "<main>{key_note}\n{answers}</main>"),
   }
 }
+
+// Stands in for the key while the workbook is replaced. Kept lessons are the same in both editions.
+pub fn stopgap_key(course: Course, group: Str, kept: [Handout]) -> Text {
+  answers = joined(kept.map(lesson => lesson.key))
+  subtitle = "Key for {group}, with only the lessons that have been handed out"
+  document(course, subtitle, "<main class='stopgap'>{key_note}\n{answers}</main>")
+}
+
+pub fn is_stopgap(key: [u8]) -> Bool { key.contains("<main class='stopgap'>") }
 
 // A handout's HTML was escaped when it was laid out.
 fn joined(lessons: [Text]) -> Html { markup.any_html(lessons.join("")) }

@@ -59,8 +59,12 @@ pub fn first_lessons(found: Found, count: Size) -> List<Handout> {
     if others.first_items(count) != lessons { fail Trouble.lost_workbook }
   }
 
-  if found.key is some(key) and not starts_with(key, lessons.map(lesson => lesson.key)) {
-    fail Trouble.edited_key
+  if found.key is some(key) {
+    // More lessons may have been handed out since a run left its stopgap.
+    shown = if pages.is_stopgap(key) { pages.lessons_in(key).size } else { count }
+    if not starts_with(key, lessons.first_items(shown).map(lesson => lesson.key)) {
+      fail Trouble.edited_key
+    }
   }
 
   lessons

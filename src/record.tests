@@ -78,3 +78,12 @@ test "after a run that was cut short, the lessons are those of the workbook that
   expect first_lessons(Found { ..cut_short, workbook: none, pending: cut_short.record }, 2)
     == earlier().lessons
 }
+
+test "a stopgap key needn't have every lesson, but those that it has mustn't be edited" {
+  built = earlier()
+  stopgap = pages.stopgap_key(samples.course_of("lesson:", []), "buyers", built.lessons[..1])
+  files = Found { ..built.files, key: stopgap.into_bytes() }
+  expect first_lessons(files, 2) == built.lessons
+  expect first_lessons(Found { ..files, key: edited(files.key, "One") }, 2) fails :edited_key
+  expect first_lessons(Found { ..files, key: edited(files.key, "stopgap") }, 2) fails :edited_key
+}
