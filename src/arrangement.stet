@@ -86,14 +86,14 @@ fn add_gap(edit gaps: Exercise, card: Card, purposes: Map<Topic, Purpose>) -> Bo
   false
 }
 
-// A gap asks for a word that's new or due. New words come first, and then longer ones.
+// A gap asks for a word that's new, due or owed. New words come first, and then longer ones.
 fn places_for_gap(card: Card, purposes: Map<Topic, Purpose>) -> List<Size> {
   if question.tiles_of(card.sentence).size < 2 { return [] }
   pieces = card.sentence.pieces
   var places = List<Size>()
   for at, piece in pieces {
     is_explained = card.glosses.any(gloss => piece.words().has(gloss.word))
-    is_needed = serves(piece, :practice, purposes) or serves(piece, :review, purposes)
+    is_needed = Purpose.all.any(purpose => serves(piece, purpose, purposes))
     if is_needed and not is_explained { places.push(at) }
   }
 

@@ -494,3 +494,69 @@ test "a run that keeps lessons and one that replaces them act one after the othe
     check_concurrent("course out", "revised out")
   })
 }
+
+// The lesson, the topic, what it's needed for and how many it takes, in each of the group's rows.
+fn requested(group: Str) -> List<Text> {
+  csv.rows(saved("requests.csv"), ',')
+    .filter(row => row[0] == group)
+    .map(row => "{row[1]} {row[3]} {row[5]} {row[6]}")
+}
+
+fn catching_up(group: Str) -> List<List<Text>> {
+  rules.lessons_in(saved("{group}-key.html")).map(key => rules.listed(key, "Catching up"))
+}
+
+test "week by week, kept lessons stay as they are and the next one catches up" with scenarios {
+  after_first_week(() => {
+    kept = first_lessons("buyers", 2)
+    expect build_week("handed out: 2", full_bank) == CommandResult {
+      stdout: "engineers: 9 questions, 4 of 4 reviews, 0 requests, 2 lessons kept\n"
+        + "buyers: 10 questions, 5 of 5 reviews, 1 request, 2 lessons kept\n",
+    }
+
+    expect requested("buyers") == ["3 zahlen catch-up 1"]
+    expect catching_up("buyers") == [[], [], ["warten: 3.1 no. 1", "zahlen: 3.1 no. 2"], []]
+    answers = first_lessons("buyers", 3)[2].1.split_text("<li lang=").list()
+    expect answers[1].contains("<b>wartet</b>") and answers[2].contains("<b>zahlt</b>")
+
+    bank = first_week + written_since
+    run = build_week("handed out: 2\nsentences per new topic: 3", bank)
+    expect run.stderr.contains("Paul kommt.")
+      and run.stdout.lines() == [
+        "engineers: 8 questions, 3 of 4 reviews, 2 requests, 2 lessons kept",
+        "buyers: 9 questions, 4 of 5 reviews, 3 requests, 2 lessons kept",
+      ]
+
+    expect build_week("handed out for engineers: 1\nhanded out: 3", bank).stdout.lines() == [
+      "engineers: 8 questions, 2 of 4 reviews, 2 requests, 1 lesson kept",
+      "buyers: 10 questions, 4 of 5 reviews, 1 request, 3 lessons kept",
+    ]
+
+    // Lesson 3 was built to have three sentences on "lachen", whatever the outline says now.
+    expect requested("buyers") == ["4 kommen review 1"]
+    expect catching_up("buyers")[3].map(item => copy item.cut(':').0) == ["lachen", "zahlen"]
+
+    expect build_week("handed out: 4\nhanded out for engineers: 0", full_bank) == CommandResult {
+      stdout: "engineers: 10 questions, 4 of 4 reviews, 0 requests\n"
+        + "buyers: 10 questions, 4 of 5 reviews, 0 requests, 4 lessons kept\n",
+    }
+
+    expect first_lessons("buyers", 2) == kept
+  })
+}
+
+test "a debt that can't be met is one request, and only moves on with its lesson" with scenarios {
+  after_first_week(() => {
+    bank = coming + first_week
+    expect build_week("handed out: 2", bank).stdout.lines()[1]
+      == "buyers: 9 questions, 4 of 5 reviews, 1 request, 2 lessons kept"
+    expect requested("buyers") == ["3 zahlen catch-up 2"]
+    expect catching_up("buyers")[2].has("zahlen: missing") and catching_up("buyers")[3] == []
+    expect rules.listed(first_lessons("buyers", 3)[2].1, "Reviews due").has("zahlen: missing")
+
+    // A review that's made up for later still wasn't in the lesson where it fell due.
+    expect build_week("handed out: 3", full_bank).stdout.lines()[1]
+      == "buyers: 10 questions, 4 of 5 reviews, 1 request, 3 lessons kept"
+    expect requested("buyers") == ["4 zahlen catch-up 1"]
+  })
+}

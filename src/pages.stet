@@ -8,6 +8,7 @@ import ./exercise { Exercise, questions_on }
 import ./handout { Handout }
 import ./outline { Topic }
 import ./question { Question }
+import ./selection { Need }
 import ./workbook { Chapter, Workbook }
 
 const style: Html = embed "style.html"
@@ -43,7 +44,9 @@ fn lay_out_chapter(course: Course, chapter: Chapter, languages: Languages) -> Ha
   heading: Html = "<h2>Lesson {chapter.lesson + 1}{title}</h2>\n"
   page: Html = "{new_topics(course, chapter, languages)}{exercises_html(chapter, languages)}"
   answers = chapter.exercises.map(exercise => exercise_key(exercise, languages))
-  key: Html = "{answers}{reviews(chapter)}"
+  due = chapter.needs.filter(need => need.purpose == :review)
+  owed = chapter.targets.filter(need => need.purpose == :catch_up)
+  key: Html = "{answers}{places("Reviews due", due, chapter)}{places("Catching up", owed, chapter)}"
   code = code_of(Html.join([heading, page, key]).text())
   Handout {
     page: lesson_html(heading, code, page).into_text(),
@@ -184,16 +187,16 @@ fn exercise_key(exercise: Exercise, languages: Languages) -> Html {
   "<section class='exercise'><h3>{exercise.heading}</h3>\n<ol>\n{answers}</ol></section>\n"
 }
 
-// Shows the tutor where each review that's due can be found.
-fn reviews(chapter: Chapter) -> Html {
+// Shows the tutor where the lesson has each of these topics.
+fn places(heading: Str, needs: [Need], chapter: Chapter) -> Html {
   var items = List<Html>()
-  for need in chapter.needs.filter(each_need => each_need.purpose == :review) {
+  for need in needs {
     place = first_question_on(need.topic, chapter)
     shown: Html = if place is some(found) { "{found}" } else { "<b>missing</b>" }
     items.push("<li><bdi>{need.topic.label()}</bdi>: {shown}</li>\n")
   }
 
-  topic_list("Reviews due", items)
+  topic_list(heading, items)
 }
 
 fn first_question_on(topic: Topic, chapter: Chapter) -> Text? {

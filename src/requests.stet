@@ -43,7 +43,7 @@ fn row(course: Course, group: Str, level: Level, shortfall: Shortfall) -> List<T
     :grammar(point) => cells.append(["grammar", point, ""])
   }
 
-  cells.append([shortfall.need.purpose.name, "{shortfall.sentences}"])
+  cells.append([shortfall.need.purpose.label, "{shortfall.sentences}"])
   if nearest(course, level, topic) is some(sentence) {
     untaught = level.untaught(sentence).map(blocker => blocker.label()).join(", ")
     cells.append([sentence.text(), "{sentence.line}", untaught])

@@ -165,7 +165,7 @@ fn visible(html: Str) -> Text { parts(">{html}", ">", "<").join("") }
 fn spelling(text: Str) -> Text { text.lower_ascii().replace("-", "") }
 
 // The items of the list under a heading, in alphabetical order.
-fn listed(html: Str, heading: Str) -> List<Text> {
+pub fn listed(html: Str, heading: Str) -> List<Text> {
   parts(html, "<h3>{heading}</h3>", "</ul>")
     .flat_map(list => parts(list, "<li>", "</li>"))
     .map(item => visible(item))

@@ -26,7 +26,11 @@ pub fn Level.allows(self, sentence: Sentence) -> Bool {
   untaught.size <= @explained_per_sentence and untaught.all(topic => topic is :word(_))
 }
 
-pub type Purpose = practice | review
+pub table Purpose | label: Str {
+  practice        | "practice"
+  review          | "review"
+  catch_up        | "catch-up"
+}
 
 // A topic that a lesson should have, and in how many sentences.
 pub data Need { topic: Topic, purpose: Purpose, sentences: Int }
@@ -36,6 +40,7 @@ pub spec fn is_needed(need: Need, taught: Syllabus, lesson: Size, per_new_topic:
   taught.first_lesson.get(need.topic) is some(first) and match need.purpose {
     :practice => first == lesson and need.sentences == per_new_topic
     :review => syllabus.is_review_due(lesson - first) and need.sentences == 1
+    :catch_up => false
   }
 }
 

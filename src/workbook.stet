@@ -1,6 +1,7 @@
 // Plans one group's workbook, a chapter for each lesson that hasn't been handed out.
 import ./arrangement
 import ./course { Course }
+import ./debt
 import ./exercise { Exercise, is_asked, questions_on }
 import ./handout { Handout }
 import ./outline { Topic }
@@ -14,7 +15,8 @@ pub data Shortfall { need: Need, sentences: Int }
 pub data Chapter {
   lesson: Size,
   title: Text,
-  needs: List<Need>,
+  needs: List<Need>,    // Its own practice and reviews.
+  targets: List<Need>,  // The same, with any catching up.
   exercises: List<Exercise>,
   missing: List<Shortfall>,
 }
@@ -41,8 +43,15 @@ pub fn plan(course: Course, group: Str, kept: [Handout] = []) -> Workbook {
   }
 
   claim every chapter in result.chapters {
-    is_missing_exactly(chapter.missing, chapter.needs, chapter.exercises)
+    is_missing_exactly(chapter.missing, chapter.targets, chapter.exercises)
   }
+
+  // Only the first lesson that isn't kept has anything to catch up on.
+  claim every at, chapter in result.chapters {
+    aims_at_what_is_owed(chapter, if at == 0 { kept } else { [] })
+  }
+
+  claim if result.chapters.first() is some(first) { settles_or_asks(first, kept) }
 
   claim every chapter in result.chapters {
     asks_only_for_what_is_lacking(
@@ -59,7 +68,8 @@ pub fn plan(course: Course, group: Str, kept: [Handout] = []) -> Workbook {
   syllabus = Syllabus.new(course.outline.lessons, group)
   var chapters = List<Chapter>(), times_used = handout.times_seen(kept, course.bank)
   for lesson in kept.size..course.outline.lessons.size {
-    chapters.push(plan_chapter(course, level_at(course, syllabus, lesson), edit times_used))
+    unpaid = if lesson == kept.size { kept } else { [] }
+    chapters.push(plan_chapter(course, level_at(course, syllabus, lesson), unpaid, edit times_used))
   }
 
   Workbook { group, syllabus, kept, chapters }
@@ -84,7 +94,7 @@ spec fn accounts_for_reviews(chapter: Chapter, taught: Syllabus, lesson: Size) -
   every topic, first in taught.first_lesson {
     if syllabus.is_review_due(lesson - first) {
       questions_on(topic, chapter.exercises) > 0 or any shortfall in chapter.missing {
-        shortfall.need.topic == topic and shortfall.need.purpose == :review
+        shortfall.need.topic == topic and shortfall.need.purpose is :review | :catch_up
       }
     }
   }
@@ -94,6 +104,31 @@ spec fn lists_its_needs(chapter: Chapter, course: Course, taught: Syllabus, less
   every need: Need {
     chapter.needs.has(need)
       == selection.is_needed(need, taught, lesson, course.outline.sentences_per_new_topic)
+  }
+}
+
+spec fn aims_at_what_is_owed(chapter: Chapter, kept: [Handout]) -> Bool {
+  every need: Need {
+    chapter.targets.has(need)
+      == if debt.owed(need.topic, kept) == 0 {
+        chapter.needs.has(need)
+      } else {
+        need.purpose == :catch_up
+          and need.sentences
+            == max(debt.owed(need.topic, kept), debt.needed_on(need.topic, chapter.needs))
+      }
+  }
+}
+
+// Whatever is owed is in the lesson, or else the tutor is asked for the rest.
+spec fn settles_or_asks(chapter: Chapter, kept: [Handout]) -> Bool {
+  every topic: Topic {
+    questions_on(topic, chapter.exercises) >= debt.owed(topic, kept)
+      or any shortfall in chapter.missing {
+        shortfall.need.topic == topic
+          and shortfall.need.purpose == :catch_up
+          and questions_on(topic, chapter.exercises) + shortfall.sentences >= debt.owed(topic, kept)
+      }
   }
 }
 
@@ -140,21 +175,30 @@ pub fn level_at(course: Course, syllabus: Syllabus, lesson: Size) -> Level {
   Level { syllabus, lesson, explained_per_sentence: course.outline.explained_per_sentence }
 }
 
-fn plan_chapter(course: Course, level: Level, edit times_used: List<Int>) -> Chapter {
+// It catches up on what the `unpaid` lessons still lack.
+fn plan_chapter(
+  course: Course,
+  level: Level,
+  unpaid: [Handout],
+  edit times_used: List<Int>,
+) -> Chapter {
   claim result.lesson == level.lesson
   claim uses_only_what_is_known(result, course, level.syllabus, level.lesson)
   claim accounts_for_reviews(result, level.syllabus, level.lesson)
   claim lists_its_needs(result, course, level.syllabus, level.lesson)
-  claim is_missing_exactly(result.missing, result.needs, result.exercises)
+  claim is_missing_exactly(result.missing, result.targets, result.exercises)
+  claim aims_at_what_is_owed(result, unpaid)
+  claim settles_or_asks(result, unpaid)
   claim asks_only_for_what_is_lacking(result, course, level)
   claim draws_on_the_bank(result, course, level)
 
   needs = selection.needs_at(level, course.outline.sentences_per_new_topic)
-  chosen = selection.select(course.bank, level, needs, times_used)
+  targets = debt.targets(needs, debt.after(unpaid))
+  chosen = selection.select(course.bank, level, targets, times_used)
   for id in chosen { times_used[id] += 1 }
   cards = chosen.map(id => question.card_for(course.bank.sentences[id], level, course))
-  exercises = arrangement.arrange(cards, level.lesson + 1, needs)
-  missing = shortfalls(needs, exercises)
+  exercises = arrangement.arrange(cards, level.lesson + 1, targets)
+  missing = shortfalls(targets, exercises)
   prove every id in chosen {
     any card: Card {
       card.sentence == course.bank.sentences[id] and is_asked(card, exercises)
@@ -172,7 +216,7 @@ fn plan_chapter(course: Course, level: Level, edit times_used: List<Int>) -> Cha
   }
 
   title = course.outline.lessons[level.lesson].title
-  Chapter { lesson: level.lesson, title, needs, exercises, missing }
+  Chapter { lesson: level.lesson, title, needs, targets, exercises, missing }
 }
 
 // This looks at the finished exercises, so it doesn't matter how their sentences were chosen.

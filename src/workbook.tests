@@ -64,3 +64,11 @@ test "a kept lesson's sentences count as seen, wherever they now are in the bank
   expect sentences_in(plan(samples.course_of(lessons, bank), "buyers", kept).chapters[0])
     == ["Hier!"]
 }
+
+test "an owed word can be a gap, even if it isn't due" {
+  outline = "lesson: One\nwords: Motor\nlesson: Two\nlesson: Three"
+  kept = built_from(samples.course_of(outline, []), 2)
+  [chapter] = plan(samples.course_of(outline, ["Anna, Motor!|x|"]), "buyers", kept).chapters
+    else panic("expected one chapter")
+  expect chapter.needs == [] and chapter.exercises[0].questions[0].task is :gap(_, "Motor", _)
+}

@@ -1,0 +1,96 @@
+// What a group is owed, because its kept lessons lacked it.
+import ./handout { Handout }
+import ./outline { Topic }
+import ./selection { Need }
+
+// How many questions are owed on each topic that's owed any.
+pub type Debts = Map<Topic, Int>
+
+// Each lesson needs the larger of what's owed and what it needed when it was built, and what it
+// doesn't have is owed on.
+pub spec fn owed(topic: Topic, kept: [Handout]) -> Int {
+  claim result >= 0
+
+  last = kept.last() else return 0
+  needed = max(owed(topic, kept[..kept.size - 1]), needed_on(topic, last.needs))
+  max(needed - last.questions.count(question => question.topics.has(topic)), 0)
+}
+
+// However it's passed on, all that a lesson needed is in it, is in a later one, or is still owed.
+pub proof fn nothing_is_written_off(kept: [Handout], at: Size, need: Need) {
+  require at < kept.size and kept[at].needs.has(need)
+  claim need.sentences
+    <= owed(need.topic, kept) + kept[at..].sum(
+      lesson => lesson.questions.count(question => question.topics.has(need.topic))
+    )
+
+  if at < kept.size - 1 { nothing_is_written_off(kept[..kept.size - 1], at, need) }
+}
+
+pub fn after(kept: [Handout]) -> Debts {
+  claim are_owed(result, kept)
+
+  var debts = Debts()
+  for at, lesson in kept {
+    invariant are_owed(debts, kept[..at])
+
+    debts = carry(debts, lesson)
+  }
+
+  debts
+}
+
+pub spec fn are_owed(debts: Debts, kept: [Handout]) -> Bool {
+  every topic: Topic {
+    if debts.get(topic) is some(count) {
+      count == owed(topic, kept) and count > 0
+    } else {
+      owed(topic, kept) == 0
+    }
+  }
+}
+
+fn carry(debts: Debts, lesson: Handout) -> Debts {
+  var left = Debts()
+  for topic in debts.keys() + lesson.needs.map(need => need.topic) {
+    needed = max(debts.get(topic) else 0, needed_on(topic, lesson.needs))
+    found = lesson.questions_on(topic)
+    if found < needed { left[topic] = needed - found }
+  }
+
+  left
+}
+
+// What a lesson sets out to meet: its own needs, except that an owed topic has one to catch up.
+pub fn targets(needs: [Need], debts: Debts) -> List<Need> {
+  claim every need: Need {
+    result.has(need) == is_target(need, needs, debts.get(need.topic))
+  }
+
+  needs.filter(need => not debts.has(need.topic)) + debts.map((topic, count) => Need {
+    topic,
+    purpose: :catch_up,
+    sentences: max(count, needed_on(topic, needs)),
+  })
+}
+
+pub spec fn is_target(need: Need, needs: [Need], debt: Int?) -> Bool {
+  count = debt else return needs.has(need)
+  need.purpose == :catch_up and need.sentences == max(count, needed_on(need.topic, needs))
+}
+
+// The claims above judge by this too, so a slip here would otherwise leave them all true.
+pub fn needed_on(topic: Topic, needs: [Need]) -> Int {
+  claim every need in needs {
+    if need.topic == topic { need.sentences <= result }
+  }
+
+  claim result == 0 or any need in needs { need.topic == topic and need.sentences == result }
+
+  var most = 0
+  for need in needs {
+    if need.topic == topic { most = max(most, need.sentences) }
+  }
+
+  most
+}
