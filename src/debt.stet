@@ -13,18 +13,30 @@ pub spec fn owed(topic: Topic, kept: [Handout]) -> Int {
 
   last = kept.last() else return 0
   needed = max(owed(topic, kept[..kept.size - 1]), needed_on(topic, last.needs))
-  max(needed - last.questions.count(question => question.topics.has(topic)), 0)
+  max(needed - asked_on(topic, last), 0)
+}
+
+spec fn asked_on(topic: Topic, lesson: Handout) -> Int {
+  lesson.questions.count(question => question.topics.has(topic))
 }
 
 // However it's passed on, all that a lesson needed is in it, is in a later one, or is still owed.
 pub proof fn nothing_is_written_off(kept: [Handout], at: Size, need: Need) {
   require at < kept.size and kept[at].needs.has(need)
   claim need.sentences
-    <= owed(need.topic, kept) + kept[at..].sum(
-      lesson => lesson.questions.count(question => question.topics.has(need.topic))
-    )
+    <= kept[at..].sum(lesson => asked_on(need.topic, lesson)) + owed(need.topic, kept)
 
   if at < kept.size - 1 { nothing_is_written_off(kept[..kept.size - 1], at, need) }
+}
+
+// No more is ever owed than one of the lessons lacked.
+pub proof fn nothing_is_made_up(kept: [Handout], topic: Topic) {
+  require owed(topic, kept) > 0
+  claim any lesson in kept {
+    owed(topic, kept) <= needed_on(topic, lesson.needs) - asked_on(topic, lesson)
+  }
+
+  if owed(topic, kept[..kept.size - 1]) > 0 { nothing_is_made_up(kept[..kept.size - 1], topic) }
 }
 
 pub fn after(kept: [Handout]) -> Debts {
@@ -35,6 +47,7 @@ pub fn after(kept: [Handout]) -> Debts {
     invariant are_owed(debts, kept[..at])
 
     debts = carry(debts, lesson)
+    prove kept[..at + 1][..at] == kept[..at]
   }
 
   debts
@@ -51,8 +64,15 @@ pub spec fn are_owed(debts: Debts, kept: [Handout]) -> Bool {
 }
 
 fn carry(debts: Debts, lesson: Handout) -> Debts {
+  claim every topic, count in result { count == owed_on(topic, debts, lesson) and count > 0 }
+  claim every topic: Topic { result.has(topic) or owed_on(topic, debts, lesson) <= 0 }
+
   var left = Debts()
-  for topic in debts.keys() + lesson.needs.map(need => need.topic) {
+  topics = debts.keys() + lesson.needs.map(need => need.topic)
+  for at, topic in topics {
+    invariant every done, count in left { count == owed_on(done, debts, lesson) and count > 0 }
+    invariant every done in topics[..at] { left.has(done) or owed_on(done, debts, lesson) <= 0 }
+
     needed = max(debts.get(topic) else 0, needed_on(topic, lesson.needs))
     found = lesson.questions_on(topic)
     if found < needed { left[topic] = needed - found }
@@ -61,17 +81,28 @@ fn carry(debts: Debts, lesson: Handout) -> Debts {
   left
 }
 
+spec fn owed_on(topic: Topic, debts: Debts, lesson: Handout) -> Int {
+  max(debts.get(topic) else 0, needed_on(topic, lesson.needs)) - asked_on(topic, lesson)
+}
+
 // What a lesson sets out to meet: its own needs, except that an owed topic has one to catch up.
 pub fn targets(needs: [Need], debts: Debts) -> List<Need> {
   claim every need: Need {
     result.has(need) == is_target(need, needs, debts.get(need.topic))
   }
 
-  needs.filter(need => not debts.has(need.topic)) + debts.map((topic, count) => Need {
+  claim every topic, count in debts {
+    any target in result { target.topic == topic and is_target(target, needs, count) }
+  }
+
+  own = needs.filter(need => not debts.has(need.topic))
+  catching_up = debts.map((topic, count) => Need {
     topic,
     purpose: :catch_up,
     sentences: max(count, needed_on(topic, needs)),
   })
+
+  own + catching_up
 }
 
 pub spec fn is_target(need: Need, needs: [Need], debt: Int?) -> Bool {

@@ -43,6 +43,15 @@ pub table Trouble | message: Str {
 
 // Returns the first lessons, just as they stand in the workbook and the key.
 pub fn first_lessons(found: Found, count: Size) -> List<Handout> {
+  claim if succeeds { result.size == count }
+  claim if succeeds and found.workbook is some(workbook) {
+    pages.lessons_in(workbook).first_items(count) == result.map(lesson => lesson.page)
+  }
+
+  claim if succeeds and found.key is some(key) and not pages.is_stopgap(key) {
+    pages.lessons_in(key).first_items(count) == result.map(lesson => lesson.key)
+  }
+
   is_pending_in_force = found.pending is some(pending) and is_in_force(pending, found.workbook)
   saved =
     (if is_pending_in_force { found.pending } else { found.record }) else fail Trouble.not_built

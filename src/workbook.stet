@@ -48,7 +48,7 @@ pub fn plan(course: Course, group: Str, kept: [Handout] = []) -> Workbook {
 
   // Only the first lesson that isn't kept has anything to catch up on.
   claim every at, chapter in result.chapters {
-    aims_at_what_is_owed(chapter, if at == 0 { kept } else { [] })
+    aims_at_what_is_owed(chapter.targets, chapter.needs, if at == 0 { kept } else { [] })
   }
 
   claim if result.chapters.first() is some(first) { settles_or_asks(first, kept) }
@@ -107,15 +107,14 @@ spec fn lists_its_needs(chapter: Chapter, course: Course, taught: Syllabus, less
   }
 }
 
-spec fn aims_at_what_is_owed(chapter: Chapter, kept: [Handout]) -> Bool {
+spec fn aims_at_what_is_owed(targets: [Need], needs: [Need], kept: [Handout]) -> Bool {
   every need: Need {
-    chapter.targets.has(need)
-      == if debt.owed(need.topic, kept) == 0 {
-        chapter.needs.has(need)
+    owed = debt.owed(need.topic, kept)
+    targets.has(need)
+      == if owed == 0 {
+        needs.has(need)
       } else {
-        need.purpose == :catch_up
-          and need.sentences
-            == max(debt.owed(need.topic, kept), debt.needed_on(need.topic, chapter.needs))
+        need.purpose == :catch_up and need.sentences == max(owed, debt.needed_on(need.topic, needs))
       }
   }
 }
@@ -187,13 +186,13 @@ fn plan_chapter(
   claim accounts_for_reviews(result, level.syllabus, level.lesson)
   claim lists_its_needs(result, course, level.syllabus, level.lesson)
   claim is_missing_exactly(result.missing, result.targets, result.exercises)
-  claim aims_at_what_is_owed(result, unpaid)
+  claim aims_at_what_is_owed(result.targets, result.needs, unpaid)
   claim settles_or_asks(result, unpaid)
   claim asks_only_for_what_is_lacking(result, course, level)
   claim draws_on_the_bank(result, course, level)
 
   needs = selection.needs_at(level, course.outline.sentences_per_new_topic)
-  targets = debt.targets(needs, debt.after(unpaid))
+  targets = targets_after(unpaid, needs)
   chosen = selection.select(course.bank, level, targets, times_used)
   for id in chosen { times_used[id] += 1 }
   cards = chosen.map(id => question.card_for(course.bank.sentences[id], level, course))
@@ -217,6 +216,25 @@ fn plan_chapter(
 
   title = course.outline.lessons[level.lesson].title
   Chapter { lesson: level.lesson, title, needs, targets, exercises, missing }
+}
+
+fn targets_after(unpaid: [Handout], needs: [Need]) -> List<Need> {
+  claim aims_at_what_is_owed(result, needs, unpaid)
+  claim every need in needs {
+    result.has(need) or catches_up(result, need.topic, need.sentences)
+  }
+
+  claim every topic: Topic {
+    debt.owed(topic, unpaid) == 0 or catches_up(result, topic, debt.owed(topic, unpaid))
+  }
+
+  debt.targets(needs, debt.after(unpaid))
+}
+
+spec fn catches_up(targets: [Need], topic: Topic, at_least: Int) -> Bool {
+  any target in targets {
+    target.topic == topic and target.purpose == :catch_up and target.sentences >= at_least
+  }
 }
 
 // This looks at the finished exercises, so it doesn't matter how their sentences were chosen.
