@@ -1,5 +1,6 @@
 // These tests run the real main on a simulated machine.
 import csv
+import random
 import server/scenarios {
   CommandResult, check_concurrent, read_file, read_file_bytes, remove_file, run_command,
   set_disk_fault, write_file,
@@ -55,24 +56,31 @@ test "writes a workbook, a key and requests, and drops a request once it's met" 
 
 fn saved(name: Str) -> Text { read_file("out/{name}") else panic("{name} wasn't saved") }
 
+fn saved_books() -> List<Pages> {
+  rules.groups.map(group => Pages {
+    workbook: saved("{group}-workbook.html"),
+    key: saved("{group}-key.html"),
+  })
+}
+
+fn build_model(model: rules.Model) -> CommandResult {
+  files = model.files()
+  write_file("course/outline.txt", files.outline)
+  write_file("course/words.csv", files.words)
+  write_file("course/sentences.csv", files.sentences)
+  run = run_command("course out")
+  expect run.exit_code == 0
+  model.check_warnings(run.stderr.lines())
+  run
+}
+
 test "each group's saved files keep every rule" (seed: u32) with scenarios {
   set_time_limit(120s)
   model = rules.make_up(seed)
-  files = model.files()
   with_course(() => {
-    write_file("course/outline.txt", files.outline)
-    write_file("course/words.csv", files.words)
-    write_file("course/sentences.csv", files.sentences)
-    run = run_command("course out")
-    expect run.exit_code == 0
-    model.check_warnings(run.stderr.lines())
-
-    books = rules.groups.map(group => Pages {
-      workbook: saved("{group}-workbook.html"),
-      key: saved("{group}-key.html"),
-    })
-
-    model.check(books, saved("requests.csv"))
+    run = build_model(model)
+    books = saved_books()
+    _ = model.check(books, saved("requests.csv"))
 
     // The summary agrees with the files.
     expect run.stdout.lines().size == books.size
@@ -84,6 +92,20 @@ test "each group's saved files keep every rule" (seed: u32) with scenarios {
       rows = csv.rows(saved("requests.csv"), ',')
       wanted = rows.count(row => row[0] == group).with_noun("request", "requests")
       expect run.stdout.lines()[at] == "{group}: {questions}, {reviews}, {wanted}"
+    }
+  })
+}
+
+test "they keep every rule week after week, as the course changes" (seed: u32) with scenarios {
+  set_time_limit(120s)
+  with_course(() => {
+    var model = rules.make_up(seed), rng = random.new(~seed)
+    for _ in 0..4 {
+      run = build_model(model)
+      built = model.check(saved_books(), saved("requests.csv"))
+      summaries = List.filled_by(built.size, at => model.summary(rules.groups[at], built[at]))
+      expect run.stdout == summaries.join("\n") + "\n"
+      model = model.a_week_later(edit rng, built)
     }
   })
 }

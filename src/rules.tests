@@ -24,12 +24,23 @@ data Token { text: Text, words: List<Text> }
 
 data Entry { tokens: List<Token>, grammar: List<Text>, translation: Text }
 
+// What a lesson was seen to have when it was built, and the start of each of its requests.
+pub type Built {
+  page: Text,
+  key: Text,
+  needs: Map<Text, Int>,
+  due: List<Text>,
+  asked: List<Entry>,
+  requests: List<Text>,
+}
+
 pub type Model {
   teachings: List<Teaching>,
   rows: List<Entry>,
   bank: List<Entry>,  // The rows that aren't left out.
   wanted: Int,
   explained: Int,
+  kept: Map<Text, List<Built>>,  // By group.
 }
 
 fn pick(edit rng: Rng, choices: [Text]) -> Text { choices[rng.below(choices.size)] }
@@ -46,12 +57,37 @@ fn make_up_token(edit rng: Rng) -> Token {
 }
 
 pub fn make_up(seed: u32) -> Model {
-  var rng = random.new(seed), teachings = List<Teaching>(), rows = List<Entry>()
+  var rng = random.new(seed), teachings = List<Teaching>()
   for topic in words + grammar + words + grammar {
     group = if rng.chance(0.3) { none } else { some(pick(edit rng, groups)) }
     teachings.push(Teaching { topic, lesson: rng.below(rng.below(lesson_count) + 1), group })
   }
 
+  make_up_bank(edit rng, teachings, [], Map.of(groups, group => (group, List<Built>())))
+}
+
+// The tutor has dropped some sentences and written others, and has handed out more, or fewer.
+pub fn Model.a_week_later(self, edit rng: Rng, built: [List<Built>]) -> Model {
+  var kept = Map<Text, List<Built>>()
+  for at, group in groups {
+    count = if rng.chance(0.2) {
+      rng.below(lesson_count + 1)
+    } else {
+      @kept[group].size + rng.below(5)
+    }
+
+    kept[group] = built[at].first_items(count)
+  }
+
+  make_up_bank(edit rng, @teachings, @rows.filter(_ => rng.chance(0.8)), kept)
+}
+
+fn make_up_bank(
+  edit rng: Rng,
+  teachings: [Teaching],
+  take rows: List<Entry>,
+  kept: Map<Text, List<Built>>,
+) -> Model {
   for number in 0..rng.below(40) {
     entry = Entry {
       tokens: List.filled_by(1 + rng.below(4), _ => make_up_token(edit rng)),
@@ -59,11 +95,12 @@ pub fn make_up(seed: u32) -> Model {
       translation: "#{number}#{if rng.chance(0.3) { pick(edit rng, words).upper_ascii() } else { "" }}",
     }
 
-    if not rows.any(other => other.text() == entry.text()) { rows.push(entry) }
+    is_repeat = rows.any(it => it.text() == entry.text() or it.translation == entry.translation)
+    if not is_repeat { rows.push(entry) }
   }
 
   bank = rows.filter(entry => not entry.is_unclear())
-  Model { teachings, rows, bank, wanted: 1 + rng.below(5), explained: rng.below(3) }
+  Model { teachings, rows, bank, wanted: 1 + rng.below(5), explained: rng.below(3), kept }
 }
 
 fn Token.tagged(self) -> Text {
@@ -94,11 +131,26 @@ fn Entry.is_unclear(self) -> Bool {
   false
 }
 
-// Each sentence that's left out has one warning, with its line.
+// Each sentence that's left out has one warning, with its line. So has each kept one that's gone.
 pub fn Model.check_warnings(self, warnings: [Str]) {
   var expected = List<Text>()
   for at, entry in @rows {
     if entry.is_unclear() { expected.push("sentences.csv:{at + 2}") }
+  }
+
+  for group, lessons in @kept {
+    for at, lesson in lessons {
+      for entry in lesson.asked {
+        if @bank.any(it => it.text() == entry.text() and it.translation == entry.translation) {
+          continue
+        }
+
+        expected.push(
+          "sentences.csv: lesson {at + 1} for {group} keeps \"{entry.text()}\", "
+            + "which is no longer in the bank as \"{entry.translation}\""
+        )
+      }
+    }
   }
 
   expect warnings.map(it => copy it.trim_prefix("warning: ").cut_text(": left out: ").0) == expected
@@ -107,6 +159,10 @@ pub fn Model.check_warnings(self, warnings: [Str]) {
 pub fn Model.files(self) -> Files {
   var outline = "title: T\ngroups: a, b\nnames: Anna\nsentences per new topic: {@wanted}\n"
   outline.add("explained words per sentence: {@explained}\n")
+  for group, lessons in @kept {
+    if not lessons.is_empty() { outline.add("handed out for {group}: {lessons.size}\n") }
+  }
+
   for lesson in 0..lesson_count {
     outline.add("lesson: Part {lesson}\n")
     for taught in @teachings.filter(teaching => teaching.lesson == lesson) {
@@ -142,6 +198,24 @@ fn Model.new_in(self, group: Text, lesson: Int) -> List<Text> {
 
 fn Model.due_in(self, group: Text, lesson: Int) -> List<Text> {
   (words + grammar).filter(topic => @age(topic, group, lesson) is some(1 | 3 | 7 | 15))
+}
+
+// How many questions on the topic are owed to this lesson.
+fn Model.owed(self, topic: Text, group: Text, lesson: Int) -> Int {
+  if lesson != @kept[group].size { return 0 }
+  var owed = 0
+  for built in @kept[group] {
+    owed = max(owed, built.needs.get(topic) else 0)
+    for entry in built.asked {
+      if entry.has(topic) and owed > 0 { owed -= 1 }
+    }
+  }
+
+  owed
+}
+
+fn Model.owed_in(self, group: Text, lesson: Int) -> List<Text> {
+  (words + grammar).filter(topic => @owed(topic, group, lesson) > 0)
 }
 
 fn Model.untaught(self, topics: [Text], group: Text, lesson: Int) -> Set<Text> {
@@ -182,7 +256,7 @@ fn Model.check_exercise(self, page: Str, key: Str, group: Text, lesson: Int) -> 
   expect page.cut_text("</h3>").1 == "\n<ol>\n<li>{questions.join("</li>\n<li>")}</li>\n</ol>"
   expect key.contains("</h3>\n<ol>\n")
 
-  needed = @new_in(group, lesson) + @due_in(group, lesson)
+  needed = @new_in(group, lesson) + @due_in(group, lesson) + @owed_in(group, lesson)
   var asked = List<Entry>()
   for at, question in questions {
     entry = @bank.first_where(it => question.contains(">{it.translation}<")) else panic("no cue")
@@ -235,18 +309,17 @@ fn Model.check_exercises(self, page: Str, key: Str, group: Text, lesson: Int) ->
   asked
 }
 
-// The key lists each review that's due, at a question that has it, or else as missing.
-fn check_reviews(key: Str, due: [Text], asked: Map<Text, Entry>) {
-  reviews = listed(key, "Reviews due")
-  expect reviews.size == due.size
-  for topic in due {
+// The key lists each of the topics, at a question that has it, or else as missing.
+fn check_places(key: Str, heading: Str, topics: [Text], asked: Map<Text, Entry>) {
+  items = listed(key, heading)
+  expect items.size == topics.size
+  for topic in topics {
     places = asked.keys().filter(place => asked[place].has(topic))
-    expect reviews.has("{topic}: {places.first() else "missing"}")
+    expect items.has("{topic}: {places.first() else "missing"}")
   }
 }
 
-// Returns the start of each request that the lesson should have.
-fn Model.check_lesson(self, page: Str, key: Str, group: Text, lesson: Int) -> List<Text> {
+fn Model.check_lesson(self, page: Str, key: Str, group: Text, lesson: Int) -> Built {
   new = @new_in(group, lesson)
   due = @due_in(group, lesson)
   expect page.starts_with("<h2>Lesson {lesson + 1}: Part {lesson}</h2>")
@@ -255,13 +328,30 @@ fn Model.check_lesson(self, page: Str, key: Str, group: Text, lesson: Int) -> Li
     == new.filter(topic => words.has(topic)).map(word => "{word} = {meaning(word)}").sorted()
   expect listed(page, "New grammar") == new.filter(topic => grammar.has(topic)).sorted()
 
+  [code] = parts(page, "Lesson code ", "</p>") else panic("a lesson has one code")
+  expect parts(key, "Lesson code ", "</p>") == [code]
+
+  owed = @owed_in(group, lesson)
+  var needs = Map.of(new + due, topic => (topic, if new.has(topic) { @wanted } else { 1 }))
+  for topic in owed {
+    needs[topic] = max(needs.get(topic) else 0, @owed(topic, group, lesson))
+  }
+
   asked = @check_exercises(page, key, group, lesson)
-  expect asked.size <= new.size * @wanted + due.size
-  check_reviews(key, due, asked)
+  expect asked.size <= needs.values().sum()
+  check_places(key, "Reviews due", due, asked)
+  check_places(key, "Catching up", owed, asked)
 
   var expected = List<Text>()
-  for topic in new + due {
-    (purpose, wanted) = if new.has(topic) { ("practice", @wanted) } else { ("review", 1) }
+  for topic, wanted in needs {
+    purpose = if owed.has(topic) {
+      "catch-up"
+    } else if new.has(topic) {
+      "practice"
+    } else {
+      "review"
+    }
+
     found = asked.values().count(entry => entry.has(topic))
     if found >= wanted { continue }
     expect found == @bank.count(entry => entry.has(topic) and @would_do(entry, group, lesson))
@@ -269,11 +359,10 @@ fn Model.check_lesson(self, page: Str, key: Str, group: Text, lesson: Int) -> Li
     expected.push("{group},{lesson + 1},{about},{purpose},{wanted - found}")
   }
 
-  expected
+  Built { page, key, needs, due, asked: asked.values(), requests: expected }
 }
 
-// Returns the start of each request that the group should have.
-fn Model.check_book(self, book: Pages, group: Text) -> List<Text> {
+fn Model.check_book(self, book: Pages, group: Text) -> List<Built> {
   [subtitle] = parts(book.workbook, "</h1><p>Workbook ", "</p>") else panic("no subtitle")
   expect subtitle.starts_with("for {group}, edition ")
   expect parts(book.key, "</h1><p>Key ", "</p>") == [subtitle]
@@ -281,20 +370,35 @@ fn Model.check_book(self, book: Pages, group: Text) -> List<Text> {
   lessons = lessons_in(book.workbook)
   keys = lessons_in(book.key)
   expect lessons.size == lesson_count and keys.size == lesson_count
-  var expected = List<Text>()
-  for lesson in 0..lesson_count {
-    expected.append(@check_lesson(lessons[lesson], keys[lesson], group, lesson))
-  }
-
-  expected
+  List.filled_by(lesson_count, lesson => {
+    kept = @kept[group].get(lesson)
+      else return @check_lesson(lessons[lesson], keys[lesson], group, lesson)
+    expect lessons[lesson] == kept.page and keys[lesson] == kept.key
+    Built { ..kept, requests: [] }
+  })
 }
 
-// `books` are in the order of `groups`.
-pub fn Model.check(self, books: [Pages], sheet: Str) {
-  var expected = List<Text>()
-  for at, group in groups { expected.append(@check_book(books[at], group)) }
+// `books`, and the lessons that it returns, are in the order of `groups`.
+pub fn Model.check(self, books: [Pages], sheet: Str) -> List<List<Built>> {
+  built = List.filled_by(groups.size, at => @check_book(books[at], groups[at]))
+  expected = built.flat_map(lessons => lessons.flat_map(lesson => lesson.requests))
   rows = csv.rows(sheet, ',')[1..].map(row => row[..7].join(","))
   expect rows.sorted() == expected.sorted()
+  built
+}
+
+pub fn Model.summary(self, group: Text, lessons: [Built]) -> Text {
+  questions = lessons.sum(it => it.asked.size).with_noun("question", "questions")
+  due = lessons.sum(it => it.due.size).with_noun("review", "reviews")
+  included = lessons.sum(it => it.due.count(topic => it.asked.any(entry => entry.has(topic))))
+  wanted = lessons.sum(it => it.requests.size).with_noun("request", "requests")
+  kept: Text = match @kept[group].size {
+    0 => ""
+    1 => ", 1 lesson kept"
+    else => ", {@kept[group].size} lessons kept"
+  }
+
+  "{group}: {questions}, {included} of {due}, {wanted}{kept}"
 }
 
 test "the pages and the requests keep every rule" (seed: u32) {
@@ -304,5 +408,5 @@ test "the pages and the requests keep every rule" (seed: u32) {
   model.check_warnings(material.warnings.map(warning => warning.describe()).join("\n").lines())
   books = groups.map(group => workbook.plan(material, group))
   bound = books.map(book => pages.bind(material, book.group, pages.lay_out(material, book)))
-  model.check(bound, requests.render(material, books))
+  _ = model.check(bound, requests.render(material, books))
 }
