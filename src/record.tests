@@ -73,6 +73,7 @@ test "after a run that was cut short, the lessons are those of the workbook that
     == later().lessons
   expect first_lessons(Found { ..cut_short, workbook: none }, 2) fails :lost_workbook
   expect first_lessons(Found { ..cut_short, workbook: none, record: none }, 2) fails :not_built
+  expect first_lessons(Found { ..cut_short, workbook: none, pending: some([]) }, 2) fails :damaged
 
   // It makes no difference how far the run got if it had the same lessons.
   expect first_lessons(Found { ..cut_short, workbook: none, pending: cut_short.record }, 2)

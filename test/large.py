@@ -105,3 +105,38 @@ for g in range(GROUPS):
         listed = [row for row in rows if row["lesson"] == str(lesson + 1)]
         requested = {row["topic"] for row in listed if row["needed for"] == "review"}
         assert check_lesson(page, answers, lesson, g, known) == requested
+
+
+def first_lessons(count):
+    pages = []
+    for name in (f"out/g{g}-{kind}.html" for g in range(GROUPS) for kind in ("workbook", "key")):
+        with open(name, encoding="utf-8") as page:
+            pages.append(page.read().split("<h2>")[1:count + 1])
+    return pages
+
+
+# Most of the lessons are handed out, and then the bank is turned around and loses a sentence.
+HANDED_OUT = 90
+kept = first_lessons(HANDED_OUT)
+with open("out/requests.csv", encoding="utf-8-sig") as sheet:
+    lacked = {(row["group"], row["topic"]) for row in csv.DictReader(sheet)
+              if int(row["lesson"]) <= HANDED_OUT}
+lost = re.search(r"This is sentence \d+\.", kept[0][0])[0]
+with open("course/outline.txt", "a", encoding="utf-8") as outline:
+    print("handed out:", HANDED_OUT, file=outline)
+with open("course/sentences.csv", "r+", encoding="utf-8") as bank:
+    header, *lines = bank.readlines()
+    bank.seek(0)
+    bank.writelines([header, *(line for line in reversed(lines) if lost not in line)])
+    bank.truncate()
+
+run = subprocess.run(command, capture_output=True, check=True, encoding="utf-8", timeout=300)
+assert first_lessons(HANDED_OUT) == kept
+assert run.stdout.count(f", {HANDED_OUT} lessons kept\n") == GROUPS
+assert run.stderr.count(lost) == sum(lost in lesson for book in kept[::2] for lesson in book)
+with open("out/requests.csv", encoding="utf-8-sig") as sheet:
+    rows = list(csv.DictReader(sheet))
+catching_up = [row for row in rows if row["needed for"] == "catch-up"]
+assert all(int(row["lesson"]) > HANDED_OUT for row in rows)
+assert {row["lesson"] for row in catching_up} == {str(HANDED_OUT + 1)}
+assert {(row["group"], row["topic"]) for row in catching_up} <= lacked

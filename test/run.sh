@@ -21,3 +21,13 @@ grep -q '^receptionists,5,word,warten,to wait,practice,1,Bitte warten Sie hier!'
 diff -r out again
 
 "$PROGRAM" --help | grep -q usage
+
+# Lessons that have been handed out are the same with half of the bank gone.
+cp -r "$example" course
+chmod -R u+w course
+echo "handed out: 6" >> course/outline.txt
+head -n 37 "$example/sentences.csv" > course/sentences.csv
+"$PROGRAM" course again > summary 2> warnings
+test "$(grep -c ', 0 requests, 6 lessons kept$' summary)" = 3
+grep -q 'no longer in the bank' warnings
+diff -r -x requests.csv out again
