@@ -410,7 +410,7 @@ fn expect_refusal(settings: Str, lessons: Str, reason: Str) {
 test "a lesson that was never built, or is damaged, exits with 2 and changes nothing"
     with scenarios {
   after_first_week(() => {
-    not_built = "the output folder has no earlier build of that many"
+    not_built = "the output folder has no record of an earlier build with that many"
     expect_refusal(
       "handed out for buyers: 5",
       weekly_lessons + "\nlesson: Five",

@@ -34,7 +34,7 @@ pub fn is_in_force(pending: [u8], workbook: [u8]?) -> Bool {
 pub data Found { record: List<u8>?, pending: List<u8>?, workbook: List<u8>?, key: List<u8>? }
 
 pub table Trouble | message: Str {
-  not_built       | "the output folder has no earlier build of that many"
+  not_built       | "the output folder has no record of an earlier build with that many"
   damaged         | "what was saved of them is damaged"
   edited_workbook | "they've changed in the workbook. Restore it, or remove it to have it made again"
   edited_key      | "they've changed in the key. Restore it, or remove it to have it made again"
