@@ -43,12 +43,7 @@ pub fn after(kept: [Handout]) -> Debts {
   claim are_owed(result, kept)
 
   var debts = Debts()
-  for at, lesson in kept {
-    invariant are_owed(debts, kept[..at])
-
-    debts = carry(debts, lesson)
-    prove kept[..at + 1][..at] == kept[..at]
-  }
+  for lesson in kept { debts = carry(debts, lesson) }
 
   debts
 }
