@@ -78,7 +78,8 @@ pub fn stopgap_key(course: Course, group: Str, kept: [Handout]) -> Text {
 
 pub fn is_stopgap(key: [u8]) -> Bool { key.contains("<main class='stopgap'>") }
 
-// A handout's HTML was escaped when it was laid out.
+// A handout's HTML was escaped when it was laid out. A kept one comes from the output folder, and
+// whoever could plant markup there could edit the pages themselves.
 fn joined(lessons: [Text]) -> Html { markup.any_html(lessons.join("")) }
 
 fn code_of(html: Str) -> Text { codec.hex(sha256.sha256(html)).first_bytes(6) }
