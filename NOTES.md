@@ -1,12 +1,9 @@
 # Notes
 
 ## Open questions
-These were decided here. The owner may want another answer.
+This was decided here. The owner may want another answer.
 
-- **Can lessons be kept from a folder that was built before lessons had codes?** No, the run exits with 2, since those pages don't say what a lesson needed. Build the course as it was once more, with nothing handed out, which gives the same exercises.
-- **What if a kept lesson has been edited by hand in the workbook or the key?** That counts as damage, so the run exits with 2 and the edit isn't lost. A workbook or key that has been removed is made again from what was saved.
-- **Which comes first, a group with no earlier build, or another group's kept lesson that now teaches other topics?** The missing build, with 2. Only mistakes that show in the course's own files come before it.
-- **What does "Catching up" show for a topic that gets some of what's owed, but not all?** The place of its first question. The rest is asked for in requests.csv.
+- **What if a hint would print a gap's answer, as "(heißen)" does for "heiße", or "(anrufen)" for "an"?** Rule 2 wins, so that word isn't a gap there. The sentence gets another gap, or goes to another exercise. So with hints on, a form that's spelled inside its dictionary form is never a gap, which in German includes most forms for "ich".
 
 ## Rules that must always hold
 1. I'm never asked to use a word that my group hasn't been taught, unless it's explained right there, and never grammar that we haven't been taught.
@@ -20,13 +17,18 @@ These were decided here. The owner may want another answer.
 9. Every sentence that's left out has a warning that gives its line.
 10. A lesson that my tutor has marked as handed out never changes, in workbook or key, even after a run that failed or was cut short.
 11. Whatever I'm still owed is in the first lesson that isn't kept, or else my tutor is asked for it there.
+12. A hint is always the dictionary form that my tutor tagged its gap's word with.
+13. With hints off, every lesson and its code are just as they were before there were hints.
 
 ## Other rules that a user would notice
-- A gap's answer counts as printed if its letters appear anywhere in the exercise, even inside a longer word, in an English line or in the heading, whatever their case, accents and punctuation, as with "E-Mail" and "email". They may run on over spaces from the start of a word, as with "Callcenter" and "call center". So very short words are seldom gaps, and get practiced in the other exercises.
+- A gap's answer counts as printed if its letters appear anywhere in the exercise, even inside a longer word, in an English line, in a hint or in the heading, whatever their case, accents and punctuation, as with "E-Mail" and "email". They may run on over spaces from the start of a word, as with "Callcenter" and "call center". So very short words are seldom gaps, and get practiced in the other exercises.
 - The workbooks are HTML, and the paper isn't known. So an untaught word is explained under every question that uses it, and the question is kept in one piece when it's printed.
 - Intervals double, and are counted in lessons: reviews fall 1, 3, 7, 15, … lessons after the teaching. Grammar is reviewed as words are.
 - A missing review is listed for the lesson where it fell due, and only becomes owed once that lesson is handed out. The later ones keep their places.
 - A review that's due on an owed topic is in both of the key's lists, and has no request apart from the one for `catch-up`.
+- For a topic that gets some of what's owed, but not all, "Catching up" shows the place of its first question. The rest is asked for in requests.csv.
+- A group with no earlier build (exit 2) is reported before another group's kept lesson that now teaches other topics (exit 1). Only mistakes that show in the course's own files come before it.
+- A kept lesson's workbook or key that has been removed is made again from what was saved.
 - A kept lesson's questions pay off what they were tagged with when it was built.
 - A kept lesson's sentence counts as seen while the bank has its text, even with another translation or other tags.
 - `handed out for` has to come after `groups`, as any `for` does. A second line for a group, or for everyone, is a mistake even if it has the same number.
@@ -50,6 +52,8 @@ These were decided here. The owner may want another answer.
 - A second reading of a sentence is a repeat. If "Sie kommen." is in the bank for both "you" and "they", the second is left out, and the tutor may be asked for a sentence on "sie".
 - About a third of a lesson's sentences go to each kind of exercise. Translation is into the language that's being learned.
 - A gap asks for a new, due or owed word, in a sentence of two words or more. An ordering needs three, and drops the punctuation and the starting capital. If its shuffled words still spell the sentence, it becomes a translation.
+- With hints on, a tagged word that's new, due or owed is tried as the gap before any untagged one, even a new one. An untagged word is only the gap if each tagged one would give an answer away.
+- A contraction's hint has all the words of its tag, including a name, so `[Anna's=Anna+be]` shows "(Anna + be)".
 - The key gives only the bank's sentence, though other orders and translations may be right.
 - The same course and kept lessons always give the same files. A change to the bank may change any lesson that isn't kept, and that lesson's code and the edition code then change too.
 - A course's file is refused if it's a link to one outside its folder, such as a shared bank, so that a course can't make the program read other files.
