@@ -11,6 +11,11 @@ buyers: 51 questions, 59 of 59 reviews, 2 requests
 receptionists: 48 questions, 59 of 59 reviews, 3 requests
 END
 
+# An edition's code covers every lesson and its code. These are from before there were gap hints.
+grep -q 'edition ab7b13<' out/engineers-key.html
+grep -q 'edition 2574ce<' out/buyers-key.html
+grep -q 'edition fb457f<' out/receptionists-key.html
+
 # Each group gets its own vocabulary.
 grep -q Ersatzteil out/engineers-key.html
 test "$(grep -c Ersatzteil out/buyers-key.html)" = 0
