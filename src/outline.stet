@@ -26,6 +26,7 @@ pub data Outline {
   names: List<Text> = [],
   sentences_per_new_topic: Int = 2,
   explained_per_sentence: Int = 1,
+  has_gap_hints: Bool = false,
   handed_out: List<HandedOut> = [],
   lessons: List<Lesson> = [],
 }
@@ -88,6 +89,10 @@ fn Outline.read_line(edit self, line: Str, number: Int, edit settings_seen: Set<
     }
   } else if kind == "handed out" {
     @hand_out(@groups_named(audience), read_number(value, least: 0), number)
+  } else if label == "gap hints" {
+    // A second line is a mistake even if the first was one too.
+    if not settings_seen.add(label) { fail BadLine { message: "`{label}` is given twice" } }
+    @has_gap_hints = read_yes_or_no(value)
   } else {
     if settings_seen.has(label) { fail BadLine { message: "`{label}` is given twice" } }
     @read_setting(label, value)
@@ -150,4 +155,12 @@ fn read_groups(value: Str) -> List<Text> {
 fn read_number(value: Str, least: Int) -> Int {
   if value.to_int() is some(number) and number >= least { return number }
   fail BadLine { message: "expected a whole number, {least} or more" }
+}
+
+fn read_yes_or_no(value: Str) -> Bool {
+  match value.lower_ascii() {
+    "yes" => true
+    "no" => false
+    else => fail BadLine { message: "expected yes or no" }
+  }
 }

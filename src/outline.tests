@@ -126,3 +126,33 @@ test "nobody can be given two numbers of lessons handed out" {
   expect errors_in(header + twice + three_lessons)
     == ["outline.txt:4: `handed out for buyers` is given twice"]
 }
+
+fn has_gap_hints(line: Str) -> Bool {
+  var errors = List<Problem>()
+  outline = read(header + line + three_lessons, edit errors)
+  expect errors == []
+  outline.has_gap_hints
+}
+
+test has_gap_hints {
+  ""               => false
+  "gap hints: no"  => false
+  "GAP HINTS: NO"  => false
+  "gap hints: yes" => true
+  "Gap hints: Yes" => true
+}
+
+test "gap hints are yes or no, for all groups" {
+  expect errors_in("{header}gap hints: {each("sometimes", "", "y", "yes, no")}{three_lessons}")
+    == ["outline.txt:3: expected yes or no"]
+  expect errors_in("{header}gap hints for buyers: yes{three_lessons}")
+    == ["outline.txt:3: `gap hints for buyers` isn't a label that an outline can have"]
+}
+
+test "a second line on gap hints is a mistake, whatever the first says" {
+  twice = "outline.txt:4: `gap hints` is given twice"
+  expect errors_in("{header}gap hints: {each("yes", "no")}\nGap Hints: yes{three_lessons}")
+    == [twice]
+  expect errors_in("{header}gap hints: maybe\ngap hints: yes{three_lessons}")
+    == ["outline.txt:3: expected yes or no", twice]
+}
