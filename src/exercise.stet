@@ -24,15 +24,17 @@ pub type Exercise {
   }
   // The same for an exact copy, without relying on `printed` or `gives_away`.
   claim every asked in @questions {
-    if asked.task is :gap(_, answer, _) {
+    if asked.task is :gap(_, answer, _, _) {
       not @heading.contains(answer) and every other in @questions { not shows(other, answer) }
     }
   }
 
-// Whether the text is in the question's sentence, its translation or an explanation.
+// Whether the text is in the question's sentence, its hint, its translation or an explanation.
 spec fn shows(asked: Question, text: Str) -> Bool {
   is_in_prompt = match asked.task {
-    :gap(before, _, after) => before.contains(text) or after.contains(text)
+    :gap(before, _, after, hint) => before.contains(text)
+      or after.contains(text)
+      or any form in hint { form.contains(text) }
     :ordering(tiles) => any tile in tiles { tile.contains(text) }
     :translation => false
   }
@@ -48,7 +50,7 @@ pub fn Exercise.new(
   kind: Kind,
   take questions: List<Question> = [],
 ) -> Exercise {
-  require questions.all(each_question => each_question.task is not :gap(_, _, _))
+  require questions.all(each_question => each_question.task is not :gap(_, _, _, _))
 
   Exercise { heading: "{number} {kind.instruction}", number, questions }
 }
@@ -81,26 +83,26 @@ pub spec fn questions_on(topic: Topic, exercises: [Exercise]) -> Int {
 
 // All the text that a workbook shows for a question, apart from its number. Whatever is added to a
 // question in pages.stet has to be added here too.
-fn printed(question: Question) -> Text {
+fn printed(asked: Question) -> Text {
   claim every text: Text {
-    if shows(question, text) { result.contains(text) }
+    if shows(asked, text) { result.contains(text) }
   }
 
-  prompt = match question.task {
-    :gap(before, _, after) => "{before} {after}"
+  prompt = match asked.task {
+    :gap(before, _, after, hint) => "{before} {question.hint_text(hint)}{after}"
     :ordering(tiles) => tiles.join(" ")
     :translation => ""
   }
 
-  glosses = question.card.glosses.map(gloss => "{gloss.word} {gloss.meaning}")
-  "{prompt} {question.card.sentence.translation} {glosses.join(" ")}"
+  glosses = asked.card.glosses.map(gloss => "{gloss.word} {gloss.meaning}")
+  "{prompt} {asked.card.sentence.translation} {glosses.join(" ")}"
 }
 
 // An answer without letters always counts as given away, since it could be a question's number.
 fn gives_away(text: Str, question: Question) -> Bool {
-  claim if question.task is :gap(_, hidden, _) and text.contains(hidden) { result }
+  claim if question.task is :gap(_, hidden, _, _) and text.contains(hidden) { result }
 
-  :gap(_, answer, _) = question.task else return false
+  :gap(_, answer, _, _) = question.task else return false
   not tagging.has_letter(answer) or is_printed_in(answer, text)
 }
 

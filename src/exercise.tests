@@ -1,4 +1,4 @@
-import ./question { sample_card }
+import ./question { hinted_card, sample_card }
 
 // The gap is at the sentence's first word.
 fn gap_in(row: Str) -> Question { question.gap(sample_card(row), 0) }
@@ -81,4 +81,23 @@ test "nor can an earlier or a later question" {
 
 test "two gaps may have the same answer, since neither prints it" {
   expect accepted(["Motor hier.|x|", "Motor dort.|x|"]) == [true, true]
+}
+
+fn accepted_with_hints(rows: [Str]) -> List<Bool> {
+  var exercise = Exercise.new("1.1", :gap)
+  rows.map(row => exercise.add(question.gap(hinted_card(row), 0)))
+}
+
+test "a hint can't give away its own gap's answer" {
+  word = each("[Der=der]", "[Mo=Motor]", "[Mötor=Motor]", "[Dermotor=der+Motor]")
+  expect accepted(["{word} hier.|x|"]) == [true]
+  expect accepted_with_hints(["{word} hier.|x|"]) == [false]
+}
+
+test "nor can it give away an earlier or a later gap's" {
+  (hides, shows) = ("Motor hier.|x|", "[Antriebe=Motor] dort.|x|")
+  expect accepted([hides, shows]) == [true, true]
+  expect accepted_with_hints([hides, shows]) == [true, false]
+  expect accepted_with_hints([shows, hides]) == [true, false]
+  expect accepted_with_hints([shows, shows]) == [true, true]
 }

@@ -582,3 +582,76 @@ test "a debt that can't be met is one request, and only moves on with its lesson
     expect requested("buyers") == ["4 zahlen catch-up 1"]
   })
 }
+
+// The settings start on line 5.
+fn build_rhine(settings: Str, lessons: Str, bank: Str) -> CommandResult {
+  build(
+    "names: Anna, Paul, Rhein\nsentences per new topic: 1\n{settings}\n{lessons}",
+    "gehen,to go\ngestern,yesterday\nzu,to\nder,the\nwillkommen,welcome",
+    bank,
+  )
+}
+
+// The buyers' sentences with gaps, lesson after lesson.
+fn gaps() -> List<Text> {
+  saved("buyers-workbook.html")
+    .replace("<span class='gap'></span>", "____")
+    .split('>')
+    .map(text => copy text.cut('<').0)
+    .filter(text => text.contains("____"))
+}
+
+const going_lessons = "lesson: One\nwords: gehen\nlesson: Revision"
+const going = "Anna [ging=gehen].,Anna left.,\nPaul [geht=gehen].,Paul is leaving.,"
+
+test "gap hints only show in the lessons that aren't kept" with scenarios {
+  with_course(() => {
+    summary = "buyers: 2 questions, 1 of 1 review, 0 requests"
+    expect build_rhine("", going_lessons, going) == CommandResult { stdout: "{summary}\n" }
+    expect gaps() == ["Anna ____.", "Paul ____."]
+
+    plain = first_lessons("buyers", 1)
+    expect build_rhine("gap hints: yes\nhanded out: 1", going_lessons, going)
+      == CommandResult { stdout: "{summary}, 1 lesson kept\n" }
+    expect gaps() == ["Anna ____.", "Paul ____ (gehen)."] and first_lessons("buyers", 1) == plain
+
+    expect build_rhine("gap hints: yes", going_lessons, going)
+      == CommandResult { stdout: "{summary}\n" }
+    expect gaps() == ["Anna ____ (gehen).", "Paul ____ (gehen)."]
+
+    expect build_rhine("gap hints: no\nhanded out: 1", going_lessons, going).exit_code == 0
+    expect gaps() == ["Anna ____ (gehen).", "Paul ____."]
+  })
+}
+
+// Builds one lesson from one sentence, and returns its gap if it has one.
+fn gaps_from(setting: Str, words: Str, row: Str) -> List<Text> {
+  expect build_rhine(setting, "lesson: One\nwords: {words}", row)
+    == CommandResult { stdout: "buyers: 1 question, 0 of 0 reviews, 0 requests\n" }
+  gaps()
+}
+
+test "a contraction's hint has its words, and a word with no `=` has no hint" with scenarios {
+  with_course(() => {
+    expect gaps_from("gap hints: yes", "zu, der", "[Zum=zu+der] Rhein!,To the Rhine!,")
+      == ["____ (zu + der) Rhein!"]
+    expect gaps_from("gap hints: yes", "willkommen", `"Willkommen, Anna!","Welcome, Anna!",`)
+      == ["____, Anna!"]
+  })
+}
+
+test "a word that its hint would give away is no gap, and its sentence is still asked"
+    with scenarios {
+  with_course(() => {
+    row = "[Geh=gehen] Anna!,Go Anna!,"
+    expect gaps_from("gap hints: no", "gehen", row) == ["____ Anna!"]
+    expect gaps_from("gap hints: yes", "gehen", row) == []
+  })
+}
+
+test "gap hints that are neither yes nor no exit with 1" with scenarios {
+  with_course(() => {
+    expect build_rhine("gap hints: sometimes", going_lessons, going)
+      == CommandResult { exit_code: 1, stderr: "error: outline.txt:5: expected yes or no\n" }
+  })
+}

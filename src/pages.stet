@@ -158,10 +158,10 @@ fn question_html(asked: Question, languages: Languages) -> Html {
   }
 
   match asked.task {
-    :gap(before, _, after) => {
+    :gap(before, _, after, hint) => {
       // Without a mark, foreign names on both sides of the gap would join up and swap places.
       mark = if direction.is_mixed(sentence) { dir.mark } else { "" }
-      prompt: Html = "{before}{mark}<span class='gap'></span>{after}"
+      prompt: Html = "{before}{mark}<span class='gap'></span>{question.hint_text(hint)}{after}"
       "<li><p lang='{languages.code}' dir='{dir.name}'>{prompt}</p>{cue}{glosses}</li>\n"
     }
     :ordering(tiles) => {
@@ -177,7 +177,7 @@ fn exercise_key(exercise: Exercise, languages: Languages) -> Html {
   var answers = List<Html>()
   for asked in exercise.questions {
     answer: Html = match asked.task {
-      :gap(before, _, after) => "{before}<b>{asked.answer()}</b>{after}"
+      :gap(before, _, after, _) => "{before}<b>{asked.answer()}</b>{after}"
       :ordering(_) | :translation => "{asked.answer()}"
     }
 

@@ -163,3 +163,12 @@ test "a word and its meaning each run their own language's way" {
   expect definition("USB כבל", "כבל USB cable", languages).text()
     == "<b lang='he' dir='rtl'>USB כבל</b> = <bdi dir='ltr'>כבל USB cable</bdi>"
 }
+
+test "a hint follows the blank, is escaped, and isn't in the key" {
+  rows: List<Text> = ["Anna [forscht=R&D].|x|"]
+  pages = pages_of("Anna\ngap hints: yes", ["R&D"], rows)
+  expect pages.workbook.contains(">Anna <span class='gap'></span> (R&amp;D).</p>")
+  expect pages.key.contains(">Anna <b>forscht</b>.</li>") and not pages.key.contains("R&amp;D")
+  expect codes(pages.key) == codes(pages.workbook)
+  expect codes(pages.key) != codes(pages_of("Anna", ["R&D"], rows).key)
+}

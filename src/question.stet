@@ -7,8 +7,13 @@ import ./tagging { text_of }
 
 pub data Gloss { word: Text, meaning: Text }
 
-// A sentence with its explanations, which go wherever it does.
-pub data Card { sentence: Sentence, glosses: List<Gloss> }
+// A sentence with its explanations, which go wherever it does, and whether a gap in it gets a hint.
+pub data Card { sentence: Sentence, glosses: List<Gloss>, has_gap_hints: Bool }
+
+// The dictionary forms to show beside a gap at this piece, if any.
+pub fn Card.hint_at(self, at: Size) -> List<Text> {
+  if @has_gap_hints { @sentence.pieces[at].tag } else { [] }
+}
 
 pub spec fn Card.explains(self, word: Text, course: Course) -> Bool {
   any gloss in @glosses {
@@ -29,18 +34,18 @@ pub fn card_for(sentence: Sentence, level: Level, course: Course) -> Card {
     }
   }
 
-  Card { sentence, glosses }
+  Card { sentence, glosses, has_gap_hints: course.outline.has_gap_hints }
 }
 
 pub type Task =
-  | gap(before: Text, answer: Text, after: Text)
+  | gap(before: Text, answer: Text, after: Text, hint: List<Text>)
   | ordering(tiles: List<Text>)
   | translation
 
 // Every question shows its translation, so that the learner knows which sentence is meant.
 pub type Question { pub readonly card: Card, pub readonly task: Task }
   // A gap's answer completes the bank's sentence.
-  claim if @task is :gap(before, answer, after) {
+  claim if @task is :gap(before, answer, after, _) {
     before.bytes + answer.bytes + after.bytes == text_of(@card.sentence.pieces)
   }
   // An ordering has just the sentence's words, and they can't be copied out as they stand.
@@ -58,14 +63,14 @@ spec fn letters_of(words: [Text]) -> [u8] {
 }
 
 pub fn Question.answer(self) -> Text {
-  claim if @task is :gap(before, _, after) {
+  claim if @task is :gap(before, _, after, _) {
     before.bytes + result.bytes + after.bytes == text_of(@card.sentence.pieces)
   } else {
     result == text_of(@card.sentence.pieces)
   }
 
   match @task {
-    :gap(_, answer, _) => answer
+    :gap(_, answer, _, _) => answer
     :ordering(_) | :translation => @card.sentence.text()
   }
 }
@@ -77,7 +82,12 @@ pub fn gap(card: Card, at: Size) -> Question {
   pieces = card.sentence.pieces
   before = tagging.join(pieces[..at])
   after = tagging.join(pieces[at + 1..])
-  Question { card, task: :gap(before, pieces[at].text, after) }
+  Question { card, task: :gap(before, pieces[at].text, after, card.hint_at(at)) }
+}
+
+// What follows a gap's blank, before the sentence goes on.
+pub fn hint_text(hint: [Text]) -> Text {
+  if hint.is_empty() { "" } else { " ({hint.join(" + ")})" }
 }
 
 // Punctuation and a starting capital would show where a word goes.

@@ -18,8 +18,24 @@ test "a card explains just the untaught words, by their dictionary forms" {
 
 test "a gap's answer is the form that the sentence has" {
   question = gap(sample_card("Der Motor [läuft=laufen].|x|"), 4)
-  expect question.task == :gap("Der Motor ", "läuft", ".")
+  expect question.task == :gap("Der Motor ", "läuft", ".", [])
   expect question.answer() == "läuft"
+}
+
+pub fn hinted_card(row: Str) -> Card { Card { ..sample_card(row), has_gap_hints: true } }
+
+// What follows the blank, if the gap is at the sentence's first word.
+fn hint_in(tagged: Str) -> Text {
+  :gap(_, _, _, hint) = gap(hinted_card("{tagged}|x|"), 0).task else panic("it's a gap")
+  hint_text(hint)
+}
+
+test hint_in {
+  "[Die=der] [Motoren=Motor]." => " (der)"
+  "[Zum=zu+der] Motor."        => " (zu + der)"
+  "[Annas=Anna+der] Motor."    => " (Anna + der)"
+  "Der [Motoren=Motor]."       => ""
+  "[Der] Motor."               => ""
 }
 
 test "an ordering has the sentence's words, never in order" (seed: u32) {

@@ -15,7 +15,8 @@ pub type Role =
 pub data Piece {
   text: Text,
   role: Role,
-  loose: Text,  // The text without a capital that it only has for starting a sentence.
+  loose: Text,           // The text without a capital that it only has for starting a sentence.
+  tag: List<Text> = [],  // The words after its `=`, in order. Unlike its role, this has names too.
 }
 
 pub fn Piece.words(self) -> List<Text> {
@@ -56,15 +57,16 @@ pub fn parse(tagged: Str, vocabulary: Vocabulary) -> List<Piece> {
         pieces.push(Piece { text, role: :between, loose: text })
       }
       :word(text, tag, _) => {
-        role = if tag is some(forms) {
-          vocabulary.role_of_tag(forms)
-        } else {
+        forms = if tag is some(typed) { forms_in(typed) } else { [] }
+        role = if forms.is_empty() {
           vocabulary.role_of_untagged(text, place)
+        } else {
+          vocabulary.role_of_forms(forms)
         }
 
         listed = tag else if role is :words([form]) { form } else { text }
         loose = if place == :inside { text } else { without_capital(text, listed) }
-        pieces.push(Piece { text, role, loose })
+        pieces.push(Piece { text, role, loose, tag: forms })
         place = :inside
       }
     }
@@ -201,9 +203,7 @@ fn is_number(text: Str) -> Bool {
 
 fn Vocabulary.has(self, form: Str) -> Bool { @meanings.has(form) or @names.has(form) }
 
-fn Vocabulary.role_of_tag(self, tag: Str) -> Role {
-  @role_of_forms(tag.split('+').map(form => input.tidy(form)))
-}
+fn forms_in(tag: Str) -> List<Text> { tag.split('+').map(form => input.tidy(form)) }
 
 fn Vocabulary.role_of_untagged(self, text: Str, place: Place) -> Role {
   // A word only escapes being taught if it's a name, or has no letters.

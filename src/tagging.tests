@@ -32,6 +32,18 @@ test tags {
   "[Sie=sie] laufen, Sie laufen"       => "Sie=sie laufen=laufen Sie=Sie laufen=laufen"
 }
 
+fn words_after_equals(tagged: Str) -> List<Text> {
+  parse(tagged, vocabulary()).flat_map(piece => piece.tag)
+}
+
+test words_after_equals {
+  "[Die=der] Maschine [läuft=laufen]." => ["der", "laufen"]
+  "[Guten Tag], [Anna]! Morgen?"       => []
+  "[Tag= guten  Tag ]"                 => ["guten Tag"]
+  "[zum=zu + der]"                     => ["zu", "der"]
+  "[Annas=Anna+der]"                   => ["Anna", "der"]
+}
+
 test "a word that can't be identified is refused" {
   expect tags("der Motor") == "\"Motor\" isn't in the word list or among the names"
   expect tags("der Morgen") == "\"Morgen\" isn't in the word list or among the names"

@@ -70,5 +70,5 @@ test "an owed word can be a gap, even if it isn't due" {
   kept = built_from(samples.course_of(outline, []), 2)
   [chapter] = plan(samples.course_of(outline, ["Anna, Motor!|x|"]), "buyers", kept).chapters
     else panic("expected one chapter")
-  expect chapter.needs == [] and chapter.exercises[0].questions[0].task is :gap(_, "Motor", _)
+  expect chapter.needs == [] and chapter.exercises[0].questions[0].task is :gap(_, "Motor", _, _)
 }
