@@ -86,7 +86,8 @@ fn add_gap(edit gaps: Exercise, card: Card, purposes: Map<Topic, Purpose>) -> Bo
   false
 }
 
-// A gap asks for a word that's new, due or owed. New words come first, and then longer ones.
+// A gap asks for a word that's new, due or owed. Words with a hint come first, then new ones, and
+// then longer ones.
 fn places_for_gap(card: Card, purposes: Map<Topic, Purpose>) -> List<Size> {
   if question.tiles_of(card.sentence).size < 2 { return [] }
   pieces = card.sentence.pieces
@@ -98,7 +99,11 @@ fn places_for_gap(card: Card, purposes: Map<Topic, Purpose>) -> List<Size> {
   }
 
   places.sorted_by(
-    at => (not serves(pieces[at], :practice, purposes), -pieces[at].text.char_count())
+    at => (
+      card.hint_at(at).is_empty(),
+      not serves(pieces[at], :practice, purposes),
+      -pieces[at].text.char_count(),
+    )
   )
 }
 

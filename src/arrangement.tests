@@ -1,4 +1,4 @@
-import ./question { sample_card }
+import ./question { hinted_card, sample_card }
 
 const needs: List<Need> = [
   Need { topic: :word("der"), purpose: :practice, sentences: 2 },
@@ -42,6 +42,23 @@ test "a longer word is the better gap, and one that's given away makes way for t
   expect gap_answers("Motor, [Motoren=Motor].|x|") == ["Motoren", "Motor"]
   [exercise] = arrange([sample_card("Motor, der hier.|der|")], 1, needs) else panic("one card")
   expect exercise.questions.map(asked => asked.answer()) == ["Motor"]
+}
+
+// The answer to the sentence's one question, with hints on.
+fn hinted_answer(row: Str) -> Text {
+  arrange([hinted_card(row)], 1, needs)[0].questions[0].answer()
+}
+
+test "with hints, a tagged word is the better gap, even if it's shorter or only due" {
+  expect hinted_answer("Der [Antrieb=Motor].|x|") == "Antrieb"
+  expect hinted_answer("Motor, [V8=Motor], [die=der].|x|") == "die"
+  expect hinted_answer("Der, [V8=Motor].|x|") == "V8"
+  expect gap_answers("Der [Antrieb=Motor].|x|") == ["Der", "Antrieb"]
+}
+
+test "but not if it isn't needed, is explained or would be given away" {
+  tagged = each("[Annas=Anna]", "[läuft=laufen]", "[zum=zu+der]", "[de=der]")
+  expect hinted_answer("Motor {tagged}.|x|") == "Motor"
 }
 
 table Row | text: Str {

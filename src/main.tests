@@ -640,6 +640,14 @@ test "a contraction's hint has its words, and a word with no `=` has no hint" wi
   })
 }
 
+test "only with hints is a tagged word preferred for the gap" with scenarios {
+  with_course(() => {
+    row = "Anna [ging=gehen] gestern.,Anna left yesterday.,"
+    expect gaps_from("gap hints: no", "gehen, gestern", row) == ["Anna ging ____."]
+    expect gaps_from("Gap hints: Yes", "gehen, gestern", row) == ["Anna ____ (gehen) gestern."]
+  })
+}
+
 test "a word that its hint would give away is no gap, and its sentence is still asked"
     with scenarios {
   with_course(() => {
