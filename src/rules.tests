@@ -40,6 +40,7 @@ pub type Model {
   bank: List<Entry>,  // The rows that aren't left out.
   wanted: Int,
   explained: Int,
+  has_hints: Bool,
   kept: Map<Text, List<Built>>,  // By group.
 }
 
@@ -100,7 +101,8 @@ fn make_up_bank(
   }
 
   bank = rows.filter(entry => not entry.is_unclear())
-  Model { teachings, rows, bank, wanted: 1 + rng.below(5), explained: rng.below(3), kept }
+  (wanted, explained) = (1 + rng.below(5), rng.below(3))
+  Model { teachings, rows, bank, wanted, explained, has_hints: rng.chance(0.5), kept }
 }
 
 fn Token.tagged(self) -> Text {
@@ -159,6 +161,7 @@ pub fn Model.check_warnings(self, warnings: [Str]) {
 pub fn Model.files(self) -> Files {
   var outline = "title: T\ngroups: a, b\nnames: Anna\nsentences per new topic: {@wanted}\n"
   outline.add("explained words per sentence: {@explained}\n")
+  if @has_hints { outline.add("gap hints: yes\n") }
   for group, lessons in @kept {
     if not lessons.is_empty() { outline.add("handed out for {group}: {lessons.size}\n") }
   }
@@ -246,6 +249,41 @@ pub fn listed(html: Str, heading: Str) -> List<Text> {
     .sorted()
 }
 
+fn Model.hint(self, token: Token) -> Text {
+  if @has_hints and token.tagged().has('=') { " ({token.words.join(" + ")})" } else { "" }
+}
+
+// The places of the words that are needed, aren't explained, and would have a hint as the gap.
+fn Model.places_with_hints(
+  self,
+  entry: Entry,
+  needed: [Text],
+  group: Text,
+  lesson: Int,
+) -> List<Int> {
+  List.filled_by(entry.tokens.size, at => Int(at)).filter(at => {
+    token = entry.tokens[at]
+    not @hint(token).is_empty()
+      and token.words.any(word => needed.has(word))
+      and @untaught(token.words, group, lesson).is_empty()
+  })
+}
+
+// The sentence with a blank, and any hint, in place of one of its words.
+fn Model.with_gap(self, entry: Entry, at: Int) -> Text {
+  var spellings = entry.tokens.map(token => token.text)
+  spellings[at] = "____{@hint(entry.tokens[at])}"
+  as_sentence(spellings)
+}
+
+// Whether an answer's letters are in the text, even if they run on over several words.
+fn could_copy(answers: [Text], text: Str) -> Bool {
+  letters = spelling(text).split_in(marks).list().join("")
+  answers.any(answer => letters.contains(spelling(answer)))
+}
+
+const marks = ascii_set(" _()+=.#")
+
 // Returns the sentences that an exercise asks about.
 fn Model.check_exercise(self, page: Str, key: Str, group: Text, lesson: Int) -> List<Entry> {
   questions = parts(page, "<li>", "</li>")
@@ -271,11 +309,24 @@ fn Model.check_exercise(self, page: Str, key: Str, group: Text, lesson: Int) -> 
     if page.contains("Fill the gaps") {
       [answer] = parts(answers[at], "<b>", "</b>") else panic("a gap has one answer")
       expect not spelling(visible(page)).contains(spelling(answer))
-      expect visible(question.replace("<span class='gap'>", answer)).starts_with(entry.text())
-      hidden = entry.tokens[visible(question.cut_text("<span class='gap'>").0).count(" ")]
+      place = visible(question.cut_text("<span class='gap'>").0).count(" ")
+      hidden = entry.tokens[place]
+      hint = @hint(hidden)
+      filled = question.replace("<span class='gap'></span>{hint}", answer)
+      expect visible(filled).starts_with(entry.text())
       expect answer.lower_ascii() == hidden.text and entry.tokens.size >= 2
       expect hidden.words.any(word => needed.has(word))
-      prompt = entry.text().replace(answer, "")
+      prompt = entry.text().replace(answer, hint)
+
+      // A word that would have had a hint is only passed over if an answer could then be copied.
+      if hint.is_empty() {
+        for better in @places_with_hints(entry, needed, group, lesson) {
+          var wanted = answers.flat_map(it => parts(it, "<b>", "</b>"))
+          wanted[at] = entry.tokens[better].text
+          instead = question.replace(question.cut_text("</p>").0, @with_gap(entry, better))
+          expect could_copy(wanted, visible(page.replace(question, instead)))
+        }
+      }
     } else if page.contains("Put the words in order") {
       tiles = parts(question, "<span class='tile'>", "</span>")
       in_order = entry.tokens.map(token => token.text)
@@ -401,12 +452,22 @@ pub fn Model.summary(self, group: Text, lessons: [Built]) -> Text {
   "{group}: {questions}, {included} of {due}, {wanted}{kept}"
 }
 
-test "the pages and the requests keep every rule" (seed: u32) {
-  set_time_limit(120s)
-  model = make_up(seed)
+// Checks every rule, and returns each lesson's sentences and the requests.
+fn build_and_check(model: Model) -> (List<Set<Text>>, Text) {
   material = course.read(model.files())
   model.check_warnings(material.warnings.map(warning => warning.describe()).join("\n").lines())
   books = groups.map(group => workbook.plan(material, group))
   bound = books.map(book => pages.bind(material, book.group, pages.lay_out(material, book)))
-  _ = model.check(bound, requests.render(material, books))
+  sheet = requests.render(material, books)
+  lessons = model.check(bound, sheet).join([])
+  (lessons.map(lesson => Set.of(lesson.asked.map(entry => entry.text()))), sheet)
+}
+
+test "the pages and the requests keep every rule, and hints change no lesson's sentences" (
+  seed: u32,
+) {
+  set_time_limit(120s)
+  model = make_up(seed)
+  expect build_and_check(Model { ..model, has_hints: true })
+    == build_and_check(Model { ..model, has_hints: false })
 }
