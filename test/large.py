@@ -140,3 +140,48 @@ catching_up = [row for row in rows if row["needed for"] == "catch-up"]
 assert all(int(row["lesson"]) > HANDED_OUT for row in rows)
 assert {row["lesson"] for row in catching_up} == {str(HANDED_OUT + 1)}
 assert {(row["group"], row["topic"]) for row in catching_up} <= lacked
+
+
+def build_afresh(setting):
+    """Returns the summary, the requests and each lesson's sentences."""
+    with open("course/outline.txt", "w", encoding="utf-8") as outline:
+        outline.write(settings.replace(f"handed out: {HANDED_OUT}", setting))
+    run = subprocess.run(command, capture_output=True, check=True, encoding="utf-8", timeout=300)
+    with open("out/requests.csv", encoding="utf-8-sig") as sheet:
+        requests = sheet.read()
+    lessons = [lesson for book in first_lessons(LESSONS)[::2] for lesson in book]
+    return run.stdout, requests, [set(re.findall(r"This is sentence \d+", it)) for it in lessons]
+
+
+def inflect(word):
+    """Some forms have an ending. Others are inside their dictionary form, so can't be gaps."""
+    return rng.choice([word, word, f"[{word}z={word}]", f"[{word[:-1]}={word}]"])
+
+
+# Half of the bank's words are tagged, and the course is built without hints and with them.
+with open("course/outline.txt", encoding="utf-8") as outline:
+    settings = outline.read()
+tagged = {}
+with open("course/sentences.csv", "w", encoding="utf-8") as bank:
+    bank.write(header)
+    for line in lines:
+        sentence, translation, point = line.split(",")
+        tagged[translation] = [inflect(word) for word in sentence[:-1].split()]
+        bank.write(f"{' '.join(tagged[translation])}.,{translation},{point}")
+
+assert build_afresh("gap hints: no") == build_afresh("gap hints: yes")
+GAP = r">([^<>]*)<span class='gap'></span>(?: \((\w+)\))?.*?(This is [^<]*)"
+hints = 0
+books = first_lessons(LESSONS)
+for workbook, key in zip(books[::2], books[1::2]):
+    exercises = side_by_side("".join(workbook), "".join(key), "<section class='exercise'>")
+    for exercise, answers in exercises:
+        shown = re.sub("<[^>]*>", " ", exercise.split("</section>")[0]).lower()
+        gaps = re.findall(GAP, exercise)
+        hidden = re.findall("<b>(.*)</b>", answers.split("</section>")[0])
+        for (before, hint, translation), answer in zip(gaps, hidden, strict=True):
+            word = tagged[translation][before.count(" ")]
+            assert word == (f"[{answer}={hint}]" if hint else answer), word
+            assert answer not in shown, answer
+            hints += bool(hint)
+assert hints > 1_000
