@@ -4,7 +4,7 @@ import ./tagging { Piece }
 
 pub type Sentence {
   pub readonly line: Int,
-  pub readonly pieces: List<Piece>,
+  pub readonly pieces: Frozen<List<Piece>>,  // Shared by all the questions on this sentence.
   pub readonly translation: Text,
   pub readonly topics: List<Topic>,
 }
@@ -36,7 +36,7 @@ pub fn Sentence.new(
   }
 
   for point in grammar { topics.push_unique(:grammar(point)) }
-  Sentence { line, pieces, translation, topics }
+  Sentence { line, pieces: Frozen.of(pieces), translation, topics }
 }
 
 pub fn Sentence.text(self) -> Text { tagging.join(@pieces) }
