@@ -22,7 +22,7 @@ pub spec fn Card.explains(self, word: Text, course: Course) -> Bool {
 }
 
 pub fn card_for(sentence: Sentence, level: Level, course: Course) -> Card {
-  claim result.sentence == sentence
+  claim result.sentence == sentence and result.has_gap_hints == course.outline.has_gap_hints
   claim every topic in sentence.topics {
     if topic is :word(word) { level.knows(topic) or result.explains(word, course) }
   }
@@ -47,6 +47,14 @@ pub type Question { pub readonly card: Card, pub readonly task: Task }
   // A gap's answer completes the bank's sentence.
   claim if @task is :gap(before, answer, after, _) {
     before.bytes + answer.bytes + after.bytes == text_of(@card.sentence.pieces)
+  }
+  // With hints on, a gap's hint is the tag of the very piece that it hides. Otherwise it has none.
+  claim if @task is :gap(before, answer, _, hint) {
+    any at, piece in @card.sentence.pieces {
+      before.bytes == text_of(@card.sentence.pieces[..at])
+        and answer == piece.text
+        and if @card.has_gap_hints { hint == piece.tag } else { hint.is_empty() }
+    }
   }
   // An ordering has just the sentence's words, and they can't be copied out as they stand.
   claim if @task is :ordering(tiles) {

@@ -44,6 +44,19 @@ pub type Token = between(Text) | word(text: Text, tag: Text?, is_bracketed: Bool
 type Place = start | unclear | inside
 
 pub fn parse(tagged: Str, vocabulary: Vocabulary) -> List<Piece> {
+  // A hint can't slip in an unlisted word, nor a listed one that needn't be taught or explained.
+  claim if succeeds {
+    every piece in result {
+      every form in piece.tag {
+        if vocabulary.meanings.has(form) {
+          piece.role is :words(words) and words.has(form)
+        } else {
+          vocabulary.names.has(form)
+        }
+      }
+    }
+  }
+
   var pieces = List<Piece>(), place = Place.start
   for token in tokens(tagged, vocabulary) {
     match token {

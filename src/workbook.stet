@@ -65,6 +65,8 @@ pub fn plan(course: Course, group: Str, kept: [Handout] = []) -> Workbook {
     draws_on_the_bank(chapter, course, level_at(course, result.syllabus, chapter.lesson))
   }
 
+  claim every chapter in result.chapters { hints_as_outlined(chapter, course) }
+
   syllabus = Syllabus.new(course.outline.lessons, group)
   var chapters = List<Chapter>(), times_used = handout.times_seen(kept, course.bank)
   for lesson in kept.size..course.outline.lessons.size {
@@ -166,6 +168,12 @@ spec fn draws_on_the_bank(chapter: Chapter, course: Course, level: Level) -> Boo
   }
 }
 
+spec fn hints_as_outlined(chapter: Chapter, course: Course) -> Bool {
+  every card: Card {
+    if is_asked(card, chapter.exercises) { card.has_gap_hints == course.outline.has_gap_hints }
+  }
+}
+
 // The claims above judge by this too, so a slip here would otherwise leave them all true.
 pub fn level_at(course: Course, syllabus: Syllabus, lesson: Size) -> Level {
   claim identical(result.syllabus, syllabus) and result.lesson == lesson
@@ -190,6 +198,7 @@ fn plan_chapter(
   claim settles_or_asks(result, unpaid)
   claim asks_only_for_what_is_lacking(result, course, level)
   claim draws_on_the_bank(result, course, level)
+  claim hints_as_outlined(result, course)
 
   needs = selection.needs_at(level, course.outline.sentences_per_new_topic)
   targets = targets_after(unpaid, needs)
