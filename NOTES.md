@@ -3,7 +3,7 @@
 ## Open questions
 This was decided here. The owner may want another answer.
 
-- **What if a hint would print a gap's answer, as "(heißen)" does for "heiße", or "(anrufen)" for "an"?** Rule 2 wins, so that word isn't a gap there. The sentence gets another gap, or goes to another exercise. So with hints on, a form that's spelled inside its dictionary form is never a gap, which in German includes most forms for "ich".
+- **What if a hint would print a gap's answer, as "(heißen)" does for "heiße", or "(anrufen)" for "an"?** Rule 2 wins, so that word isn't a gap there. The sentence gets another gap, or goes to another exercise. So with hints on, a form that's spelled inside its dictionary form is never a gap, which in German rules out the present tense of most verbs after "ich".
 
 ## Rules that must always hold
 1. I'm never asked to use a word that my group hasn't been taught, unless it's explained right there, and never grammar that we haven't been taught.
