@@ -59,3 +59,61 @@ Each was tried. Most are deliberate, but could hurt.
 - **Is it all right that forgotten grammar gets no warning?** `Anna [ging=gehen].` with an empty grammar cell is set before the past tense is taught.
 
 Three limits that you've already settled are as described: `We give it up.` is read as separate words, a second reading of "Sie kommen." is a repeat, and `[Leute=die Person]` becomes "leute".
+
+## 2027-01-09, at b8ff919
+Six more bugs, each seen in the built program. None loses data or changes a kept lesson. The code is the same as in the review above, so its bugs are still open, and the numbers go on from there.
+
+### What was tried
+- Week after week: 400 courses of 14 runs each, with groups dropped and brought back, lessons added and removed, and the numbers handed out raised and lowered. A separate model checked the kept lessons, the explanations and every request, including the catching up. All agreed, and no refused run changed a file.
+- The same course with CRLF, a byte-order mark, decomposed accents and words.csv reversed. It gave the same files.
+- Text: where a sentence only seems to end, other scripts' stops, spaces in brackets, names of two words, amounts and ranges. No gap was given away by another spelling in Turkish, Greek, Cyrillic, Arabic, Persian or Japanese.
+- Files: their permissions, odd paths, other encodings, and odd headers.
+- Size, built afresh and with most lessons kept: 300,000 sentences, 40 groups, or 1,000 lessons took at most 11 seconds and 1.3 GB. The slowest was a first lesson of 8,000 words, with 100,000 sentences and three groups, at 45 seconds.
+
+The pages still haven't been seen in a browser, since there was none to use.
+
+### Bugs, worst first
+Outlines start as above, and words.csv has just the words that are taught. Every run exits with 0, and has no warning unless one is given.
+
+**6. An unlisted word passes for a taught one after dots that don't end the sentence.**
+- Input: lesson 1 teaches `essen` (to eat), and lesson 2 `wir, brauchen`. The bank has `Wir brauchen ... Essen.`, where "Essen" is food.
+- Right: it's left out with `"Essen" isn't in the word list or among the names`, as it is with `…` or with no dots. README.md says so of any unlisted word, and only a sentence's first word may match without its capital.
+- Seen: lesson 2 sets `Wir ____ ... Essen.` with no explanation, and its key counts that as the review of "essen".
+- The same happens after an abbreviation that's listed without its dot. With `Mr, green, be, here` taught, `Mr. Green [is=be] here.`, translated as `Er ist hier.`, becomes `Mr. ____ is here.`, so a surname is asked for as the color.
+
+**7. A rebuild makes a private key readable by everyone.**
+- Input: with a umask of 022, build example/. Run `chmod 600` on buyers-key.html, buyers-lessons.dat and buyers-workbook.html, as a tutor might in a folder that learners can open. Build it again.
+- Right: all three stay at 600. The key and the record hold the answers, and the tutor has chosen who may see them.
+- Seen: only the workbook stays at 600. The key and the record are back at 644. With `handed out: 1` the key stays private, but the record doesn't.
+- If the key is a link to a file in a private folder, and nothing is handed out, the link is replaced by a key that anyone can read.
+
+**8. An amount loses its minus sign among the words to put in order, if a space follows its currency sign.**
+- Input: a lesson teaches `add`. The bank has `Add -€ 5.`, translated as `Addiere -€ 5.`
+- Right: a tile has the minus, as with `-€5`. That's rule 8, and NOTES.md says that a minus sign is kept before a currency sign.
+- Seen: the tiles are `€`, `add`, `5`, and the key has `Add -€ 5.` The same happens with `-$ 5` and `-[€]5`.
+
+**9. A space just inside a bracket is dropped, which joins two words.**
+- Input: a lesson teaches `guten Tag`. The bank has `[Guten Tag ]Anna!`, as when the selected words include their last space.
+- Right: `Guten Tag Anna!`, or else it's left out with a warning. The tutor typed a space between the words, and by rule 6 the key has the right answer.
+- Seen: the workbook has `____Anna!`, and the key `Guten TagAnna!` With `gehen` taught, `Anna[ ging=gehen].` gives `Annaging.`
+
+**10. A good sentence is left out if it follows a Greek question mark or an Armenian full stop.**
+- Input: a lesson teaches `πού, εδώ`. The bank has `Πού; Εδώ.`, which is "Where? Here."
+- Right: it's used, as `Πού? Εδώ.` is. NOTES.md says that a sentence's first word may match either way.
+- Seen: it's left out with `"Εδώ" isn't in the word list or among the names`, and the tutor is asked for sentences on both words. The same happens to `Բարև։ Այո։`, with `բարև, այո` taught. This is near bug 1, but here a sentence is lost.
+
+**11. A range of amounts is cut in the wrong place among the words to put in order.** This is slight.
+- Input: a lesson teaches `add`. The bank has `Add [10%]-[12%].`, or else `Add 10 %–12 %.`
+- Right: the tile is `12%`, or `12`. NOTES.md says that a dash that joins two figures is no sign.
+- Seen: the tiles are `10%`, `add`, `-12%`, or else `add`, `%`, `10`, `%–12`.
+
+### For the owner to decide
+Each was tried, and none gets a warning.
+
+- **Should a name of two words need brackets?** With `names: Hotel Sonne`, and both words in words.csv, `Wo [ist=sein] [das=der] Hotel Sonne?` is read as two untaught words, so it's never set. `[Hotel Sonne]` works, but README.md doesn't say so.
+- **Should there be a warning if a kept lesson's word gets another meaning?** If lesson 1 was handed out with "Bank = bench", and words.csv then says "bank", lesson 2 uses the new sense with no explanation.
+- **Should a word that ends in a hyphen need a tag?** In `Bitte ein- und ausschalten.`, "ein-" stands for the untaught "einschalten", but passes for the article "ein", and counts as its review.
+- **Should one exercise ask for the same translation twice?** With `Du [kommst=kommen].`, `Sie kommen.` and `Ihr [kommt=kommen].` all translated as "You are coming.", that line is set twice running, and the key has two different answers.
+- **Should a grammar point be able to have commas?** `grammar: articles (der, die, das)` teaches three points, and the workbook lists `articles (der`, `die` and `das)`.
+- **Should `10 000` be one figure?** It becomes the tiles `10` and `000`, even with a no-break space.
+- **Should a hyphen that joins a word to a figure be a minus sign?** Hebrew writes "at 8" as `[ב]-8`, whose tile is `-8`. That's as README.md says.
