@@ -663,3 +663,85 @@ test "gap hints that are neither yes nor no exit with 1" with scenarios {
       == CommandResult { exit_code: 1, stderr: "error: outline.txt:5: expected yes or no\n" }
   })
 }
+
+// Each of the lessons is the list of words that it teaches.
+fn build_with_names(
+  names: Str,
+  wanted: Int,
+  lessons: [Str],
+  words: Str,
+  bank: Str,
+) -> CommandResult {
+  outlined = lessons.map(taught => "lesson: L\nwords: {taught}\n").join("")
+  build("names: {names}\nsentences per new topic: {wanted}\n{outlined}", words, bank)
+}
+
+fn left_out_at(lines: [Int], reason: Str) -> Text {
+  lines.map(line => "warning: sentences.csv:{line}: left out: {reason}\n").join("")
+}
+
+test "a capital doesn't pass an untaught word off as a taught one" with scenarios {
+  with_course(() => {
+    tomorrow = build_with_names(
+      "Anna, Paul",
+      1,
+      ["Morgen, sagen, kommen, Wie bitte?, usw.", "morgen"],
+      "Morgen,morning\nmorgen,tomorrow\nsagen,to say\nkommen,to come\nWie bitte?,Pardon?\nusw.,etc.",
+      """
+        Anna [sagt=sagen]: „Morgen [kommt=kommen] Paul.“,"Anna says, ""Paul is coming tomorrow.\"\"\",
+        [Wie bitte?] Morgen [kommt=kommen] Paul.,Pardon? Paul is coming tomorrow.,
+        Anna – Morgen [kommt=kommen] Paul.,Anna – Paul is coming tomorrow.,
+        "Anna, Paul usw. Morgen kommen Anna, Paul.","Anna, Paul etc. Anna and Paul are coming tomorrow.",
+        """,
+    )
+    expect tomorrow == CommandResult {
+      stdout: "buyers: 0 questions, 0 of 5 reviews, 11 requests\n",
+      stderr: left_out_at([2, 3, 4, 5], `"Morgen" needs a tag: [Morgen=Morgen] or [Morgen=morgen]`),
+    }
+
+    food = build_with_names(
+      "Anna, Paul",
+      1,
+      ["essen", "wir, brauchen"],
+      "essen,to eat\nwir,we\nbrauchen,to need",
+      "Wir brauchen ... Essen.,We need ... food.,\nWir brauchen … Essen.,We need … food.,",
+    )
+    expect food == CommandResult {
+      stdout: "buyers: 0 questions, 0 of 1 review, 4 requests\n",
+      stderr: left_out_at([2, 3], `"Essen" needs a tag: [Essen=Essen] or [Essen=essen]`),
+    }
+
+    will = build_with_names(
+      "Anna, Paul, Will",
+      1,
+      ["ask, come"],
+      "ask,fragen\ncome,kommen\nwill,werden",
+      """
+        "Anna [asks=ask], ""Will Paul come?\"\"\",Anna fragt: „Wird Paul kommen?“,
+        "Come, Will!","Komm, Will!",
+        """,
+    )
+    expect will == CommandResult {
+      stdout: "buyers: 1 question, 0 of 0 reviews, 1 request\n",
+      stderr: left_out_at([2], `"Will" needs a tag: [Will=Will] or [Will=will]`),
+    }
+  })
+}
+
+test "a capital needs no tag where a sentence clearly starts, or clearly doesn't" with scenarios {
+  with_course(() => {
+    run = build_with_names(
+      "Anna, Paul",
+      4,
+      ["kommen, wir, Sie, danke, Wie bitte?"],
+      "kommen,to come\nwir,we\nSie,you\nsie,they\ndanke,thanks\nWie bitte?,Pardon?",
+      """
+        [Wie bitte?] Wir kommen.,Pardon? We are coming.,
+        Danke. Wir kommen.,Thanks. We are coming.,
+        "Anna, Sie kommen.","Anna, you are coming.",
+        Anna: „[Wir=wir] kommen.“,"Anna: ""We are coming.\"\"\",
+        """,
+    )
+    expect run == CommandResult { stdout: "buyers: 4 questions, 0 of 0 reviews, 4 requests\n" }
+  })
+}
