@@ -203,6 +203,100 @@ test "a capital is only overlooked where a sentence surely starts" (openings: (O
   expect tags("{before}[Morgen=morgen]").ends_with("Morgen=morgen")
 }
 
+// Tells how a place was taken, from two words that are put there. "Morgen" is only listed without
+// its capital, and "Sie" is listed both ways.
+fn place_taken(before: Str) -> Place {
+  (small, both) = (tags("{before}Morgen"), tags("{before}Sie"))
+  if both.ends_with("Sie=Sie") {
+    expect small == "\"Morgen\" isn't in the word list or among the names"
+    return :inside
+  }
+
+  expect both == "\"Sie\" needs a tag: [Sie=Sie] or [Sie=sie]"
+  if small.ends_with("Morgen=morgen") { return :start }
+  expect small == "\"Morgen\" needs a tag: [Morgen=Morgen] or [Morgen=morgen]"
+  :unclear
+}
+
+test place_taken {
+  ""                    => :start
+  "– „... "             => :start
+  "zu. "                => :start
+  "„zu.“ – „"           => :start
+  "zu ...? "            => :start
+  "der 2.? "            => :start
+  "Nr.! "               => :start
+  "[Tag?=guten Tag] "   => :start
+  "„[Tag!“=guten Tag] " => :start
+  "zu, \u{200e}"        => :inside
+  "[我]，"              => :inside
+  "[l'=der]"            => :inside
+  "[Koch(s)=Koch] "     => :inside
+  "zu: „"               => :unclear
+  "zu, „"               => :unclear
+  "[zu:=zu] "           => :unclear
+  "[zu …=zu] "          => :unclear
+  "zu.. "               => :unclear
+  "zu . . . "           => :unclear
+  "Nr. "                => :unclear
+  "Nr., "               => :unclear
+  "(Nr.). "             => :unclear
+  "der [2.] "           => :unclear
+  "der 2\u{200e}. "     => :unclear
+  "[der 2=der]. "       => :unclear
+}
+
+type Force = starts | stops | pauses | other
+
+table Mark  | text: Str  | force: Force {
+  space     | " "        | :pauses
+  comma     | ","        | :pauses
+  unseen    | "\u{200f}" | :pauses
+  full_stop | "."        | :stops
+  question  | "?"        | :starts
+  inverted  | "¡"        | :starts
+  colon     | ":"        | :other
+  ellipsis  | "…"        | :other
+  quote     | "„"        | :other
+}
+
+test "a word's place goes by the marks since the last word" (marks: List<Mark>) {
+  for count in 0..=min(marks.size, 4) {
+    forces = marks[..count].map(mark => mark.force)
+    between = marks[..count].map(mark => mark.text).join("") + " "
+    is_exclaimed = forces.has(:starts)
+    expect place_taken("[zu]{between}")
+      == if is_exclaimed or forces.count(force => force == :stops) == 1 {
+        :start
+      } else if forces.all(force => force == :pauses) {
+        :inside
+      } else {
+        :unclear
+      }
+
+    expect place_taken("[zu?=zu]{between}") == :start
+    for dotted in ["[Nr.]", "der 2."] {
+      expect place_taken("{dotted}{between}") == if is_exclaimed { :start } else { :unclear }
+    }
+  }
+}
+
+test "no mark of any script lets a capital settle a word, but those that the tutor is told of" {
+  for code in 0..0x20000 {
+    c = Char.of(u32(code)) else continue
+    if not is_punctuation(c) or c is '[' | ']' or ".!?¡¿,，、،".contains("{c}") { continue }
+    for before in ["zu{c} ", "zu {c}", "zu{c}{c}{c} "] { expect place_taken(before) == :unclear }
+  }
+}
+
+test "a word that's listed with and without its capital needs a tag, in any script" {
+  (capital, small) = each(("Weg", "weg"), ("Мир", "мир"), ("İl", "il"), ("Irak", "ırak"))
+  listed = Vocabulary { meanings: Map.of_pairs([(small, "a meaning")]), names: Set.of([capital]) }
+  expect parse("{each("", "1? ", "1: ")}{capital}", listed) fails BadSentence {
+    message: "\"{capital}\" needs a tag: [{capital}={capital}] or [{capital}={small}]",
+  }
+}
+
 fn loose_words(tagged: Str) -> List<Text> {
   parse(tagged, vocabulary()).filter(piece => piece.role != :between).map(piece => piece.loose)
 }
