@@ -19,6 +19,7 @@ This was decided here. The owner may want another answer.
 11. Whatever I'm still owed is in the first lesson that isn't kept, or else my tutor is asked for it there.
 12. A hint is always the dictionary form that my tutor tagged its gap's word with.
 13. With hints off, every lesson and its code are just as they were before there were hints.
+14. Where it's unclear whether a sentence starts, a capital never lets one word pass for another.
 
 ## Other rules that a user would notice
 - A gap's answer counts as printed if its letters appear anywhere in the exercise, even inside a longer word, in an English line, in a hint or in the heading, whatever their case, accents and punctuation, as with "E-Mail" and "email". They may run on over spaces from the start of a word, as with "Callcenter" and "call center". So very short words are seldom gaps, and get practiced in the other exercises.
@@ -37,7 +38,10 @@ This was decided here. The owner may want another answer.
 - A sentence, translation or meaning that mixes directions, such as Hebrew with a Latin name, runs from right to left if most of the bank's sentences, or translations, have right-to-left letters.
 - A lesson's exercises may use what that lesson teaches.
 - If a group is given a topic in two lessons, the first teaches it, and the second listing is ignored.
-- Capitals tell words apart, as with "Sie" and "sie". A sentence's first word may match either way, and needs a tag if both are listed. After a number and a full stop, as in "das 2. Treffen", it needs a tag to match without its capital. So does a Turkish word that starts with a dotless I.
+- The marks that end a listed or bracketed word count toward where a sentence starts, so it's unclear after `[Achtung:]`. An apostrophe, a hyphen or a `)` that finishes its spelling doesn't count.
+- A `!` or `?` starts a sentence even after the dot of a figure or an abbreviation. Two full stops or more aren't a single one, even with spaces between them. A figure that ends in a sign, as in "12 €.", can end a sentence.
+- Other scripts' stops, such as `。` or the Greek question mark, leave it unclear whether a sentence starts. The commas of Chinese, Japanese and Arabic count as commas.
+- Unless it's inside a sentence, a word that starts with I needs a tag if it's listed with the Turkish dotless ı.
 - Punctuation at a word's ends is part of it if it's listed that way, as with "Nr.". If it's listed both with and without, as with "Art." and "Art", it needs brackets wherever it could be either.
 - An invisible character beside a word, such as a zero-width space or a direction mark, counts as punctuation, but doesn't break a set phrase.
 - In looking for a set phrase, a contraction stands for its words in their order, so `[I'm=I+be] sorry` has "be sorry". Brackets may divide one of the phrase's words, so `[s'=si]il vous plaît` has "s'il vous plaît".

@@ -19,12 +19,11 @@ pub fn tidy(text: Str) -> Text {
   unicode.words(normal).join(" ")
 }
 
-// Splits a list at its commas, including those of Chinese, Japanese and Arabic.
+// This includes the commas of Chinese, Japanese and Arabic.
+pub fn is_comma(c: Char) -> Bool { c is ',' | '，' | '、' | '،' }
+
 pub fn split_list(text: Str) -> List<Text> {
-  unicode
-    .split_where(text, c => c is ',' | '，' | '、' | '،')
-    .map(item => tidy(item))
-    .filter(item => not item.is_empty())
+  unicode.split_where(text, is_comma).map(item => tidy(item)).filter(item => not item.is_empty())
 }
 
 // The cells of a spreadsheet's row, in the order that they were asked for.

@@ -40,7 +40,7 @@ pub data BadSentence { message: Text }
 
 pub type Token = between(Text) | word(text: Text, tag: Text?, is_bracketed: Bool)
 
-// Whether a word starts a sentence. A full stop after a figure may only mark an ordinal.
+// Whether a word starts a sentence, so that its capital may not be its own.
 type Place = start | unclear | inside
 
 pub fn parse(tagged: Str, vocabulary: Vocabulary) -> List<Piece> {
@@ -57,19 +57,12 @@ pub fn parse(tagged: Str, vocabulary: Vocabulary) -> List<Piece> {
     }
   }
 
-  var pieces = List<Piece>(), place = Place.start
+  var pieces = List<Piece>()
   for token in tokens(tagged, vocabulary) {
     match token {
-      :between(text) => {
-        if text.starts_with(".") and pieces.last() is some(last) and is_number(last.text) {
-          place = :unclear
-        } else if text.char_list().any(c => c is '.' | '!' | '?' | '¡' | '¿') {
-          place = :start
-        }
-
-        pieces.push(Piece { text, role: :between, loose: text })
-      }
+      :between(text) => pieces.push(Piece { text, role: :between, loose: text })
       :word(text, tag, _) => {
+        place = place_after(pieces)
         forms = if tag is some(typed) { forms_in(typed) } else { [] }
         role = if forms.is_empty() {
           vocabulary.role_of_untagged(text, place)
@@ -80,12 +73,31 @@ pub fn parse(tagged: Str, vocabulary: Vocabulary) -> List<Piece> {
         listed = tag else if role is :words([form]) { form } else { text }
         loose = if place == :inside { text } else { without_capital(text, listed) }
         pieces.push(Piece { text, role, loose, tag: forms })
-        place = :inside
       }
     }
   }
 
   pieces
+}
+
+fn place_after(earlier: [Piece]) -> Place {
+  at = earlier.find_last_where(piece => piece.role != :between) else return :start
+  (word, ending) = unicode.split_suffix_where(earlier[at].text, c => c.is_space() or is_silent(c))
+
+  // These only finish a word's spelling, as in "l'", "ein-" or "Kollege(n)".
+  (_, own) = unicode.split_prefix_where(ending, c => c is '\'' | '’' | '-' | ')')
+  marks = "{own}{join(earlier[at + 1..])}".char_list().filter(c => not is_invisible(c))
+  if marks.all(c => c.is_space() or input.is_comma(c)) { return :inside }
+  if marks.any(c => c is '!' | '?' | '¡' | '¿') { return :start }
+
+  // A word's own dot may only mark an abbreviation, and a figure's an ordinal.
+  (_, last_part) = unicode.split_suffix_where(word, c => not c.is_space())
+  is_ordinal = is_number(last_part) and marks.first() == '.'
+  if marks.count(c => c == '.') == 1 and not own.has('.') and not is_ordinal {
+    :start
+  } else {
+    :unclear
+  }
 }
 
 pub fn tokens(tagged: Str, vocabulary: Vocabulary) -> List<Token> {
@@ -227,16 +239,22 @@ fn Vocabulary.role_of_untagged(self, text: Str, place: Place) -> Role {
         or not has_letter(text))
   }
 
+  // Only in Turkish and its like is this the small I, so it's never assumed.
+  if place != :inside and text.strip_prefix("I") is some(rest) and @has("ı{rest}") {
+    fail needs_tag(text, "ı{rest}")
+  }
+
   lowered = lower_first(text)
   if place != :inside and lowered != text and @has(lowered) {
-    if @has(text) or place == :unclear {
-      fail BadSentence { message: "\"{text}\" needs a tag: [{text}={text}] or [{text}={lowered}]" }
-    }
-
+    if @has(text) or place == :unclear { fail needs_tag(text, lowered) }
     return @role_of_forms([lowered])
   }
 
   if @has(text) or has_letter(text) { @role_of_forms([text]) } else { :free }
+}
+
+fn needs_tag(text: Str, lowered: Str) -> BadSentence {
+  BadSentence { message: "\"{text}\" needs a tag: [{text}={text}] or [{text}={lowered}]" }
 }
 
 // A name that's also in the word list counts as a word, so that it can't stand in for one.
