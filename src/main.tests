@@ -745,3 +745,40 @@ test "a capital needs no tag where a sentence clearly starts, or clearly doesn't
     expect run == CommandResult { stdout: "buyers: 4 questions, 0 of 0 reviews, 4 requests\n" }
   })
 }
+
+test "a curly apostrophe doesn't hide a set phrase, a word or a name" with scenarios {
+  with_course(() => {
+    apart = build_with_names(
+      "Anna, Paul",
+      1,
+      ["what, be, up", "what's up"],
+      "what,was\nbe,sein\nup,oben\nwhat's up,was ist los",
+      `"[What’s=what+be] up, Anna?","Was ist los, Anna?",`,
+    )
+    expect apart == CommandResult {
+      stdout: "buyers: 0 questions, 0 of 3 reviews, 7 requests\n",
+      stderr: left_out_at([2], `"what's up" needs brackets: [what's up] or [what's] [up]`),
+    }
+
+    bracketed = build_with_names(
+      "Anna, Paul, O’Neil",
+      2,
+      ["what's up, don't"],
+      "what's up,was ist los\ndon't,nicht",
+      """
+        "[What’s up], Anna?","Was ist los, Anna?",
+        "[What's up], O'Neil?","Was ist los, O'Neil?",
+        "Don’t, Paul!","Nicht, Paul!",
+        """,
+    )
+    expect bracketed == CommandResult { stdout: "buyers: 3 questions, 0 of 0 reviews, 1 request\n" }
+    expect requested("buyers") == ["1 don't practice 1"]
+    expect key_sentences().sorted() == ["Don’t, Paul!", "What's up, O'Neil?", "What’s up, Anna?"]
+  })
+}
+
+// The sentences in the buyers' key.
+fn key_sentences() -> List<Text> {
+  key = saved("buyers-key.html").replace("<b>", "").replace("</b>", "").replace("&#39;", "'")
+  key.split_text("<li lang=").list()[1..].map(item => copy item.split_in(ascii_set("<>")).list()[1])
+}
