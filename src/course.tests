@@ -1,3 +1,5 @@
+import random { Rng }
+
 const good = Files {
   outline: "title: T\ngroups: a, b\nlesson: One\nwords: ich, sein\ngrammar: present",
   words: "word,meaning\nich,I\nsein,to be\nhier,here",
@@ -76,4 +78,87 @@ test "a word is the same in each file, however its accents and spaces were typed
 
   expect found.outline.lessons[0].entries.map(entry => entry.topic) == [:word("die Tür")]
   expect found.bank.sentences.map(kept => kept.topics) == [[:word("die Tür")]]
+}
+
+// The sentences start on line 2.
+fn course_from(names: [Text], entries: [Text], sentences: [Text]) -> Course {
+  read(Files {
+    outline: "title: T\ngroups: a\nnames: {names.join(",")}\nlesson: One",
+    words: "word;meaning\n" + entries.map(entry => "{entry};a meaning\n").join(""),
+    sentences: "sentence;translation;grammar\n" + sentences.map(it => "{it};x;\n").join(""),
+  }) catch mistakes {
+    panic("{mistakes.errors[0].describe()}")
+  }
+}
+
+fn with_any_apostrophes(text: Str, edit rng: Rng) -> Text {
+  text.char_list().map(c => if c == '\'' and rng.chance(0.5) { "’" } else { "{c}" }).join("")
+}
+
+fn all_straight(text: Str) -> Text { text.replace("’", "'") }
+
+const names_with_apostrophes: List<Text> = ["O'Neil", "L'Or", "d'Arc"]
+
+const entries_with_apostrophes =
+  "what, be, up, on, it, si, il, vous, don't, rock'n'roll, po', 'tis, go, goin', l'Or, l', "
+    + "what's up, s'il vous, un po' di, un, di, s'en aller, s'en aller on"
+
+// The first seven are read, and the others are left out.
+const sentences_with_apostrophes: List<Text> = [
+  "Don't, O'Neil, rock'n'roll!",
+  "D'Arc, 'tis un po'.",
+  "[What's up], [O'Neil]?",
+  "[O'Neil's=on+O'Neil] [doesn't=don't] [L'=l']il",
+  "[s'en=s'en aller] it [va=s'en aller] on",
+  "[L'hôtel=l'+O'Neil] it",
+  "it goin', it go'",
+  "[s'en=s'en aller] [va=s'en aller] on",
+  "[What's=what+be] up?",
+  "[s'=si]il vous",
+  "[s=si]'il vous",
+  "un po' di",
+  "L'Or",
+  "it: Don't",
+  "it can't",
+]
+
+test "the shape of an apostrophe changes nothing but how it's printed" (seed: u32) {
+  entries = input.split_list(entries_with_apostrophes)
+  straight = course_from(names_with_apostrophes, entries, sentences_with_apostrophes)
+  expect straight.bank.sentences.map(kept => kept.line) == [2, 3, 4, 5, 6, 7, 8]
+
+  var rng = random.new(seed)
+  names = names_with_apostrophes.map(name => with_any_apostrophes(name, edit rng))
+  listed = entries.map(entry => with_any_apostrophes(entry, edit rng))
+  typed = sentences_with_apostrophes.map(sentence => with_any_apostrophes(sentence, edit rng))
+  mixed = course_from(names, listed, typed)
+  expect mixed.warnings.map(warning => all_straight(warning.describe()))
+    == straight.warnings.map(warning => warning.describe())
+
+  for at, kept in mixed.bank.sentences {
+    expect all_straight("{kept.pieces[..]}") == "{straight.bank.sentences[at].pieces[..]}"
+
+    // The sentence is as it was typed, and its words and hints are as they're listed.
+    printed = typed[at].split(']').map(part => part.cut('=').0.replace("[", ""))
+    expect kept.text() == printed.join("")
+    for piece in kept.pieces {
+      expect piece.words().all(word => listed.has(word))
+      expect piece.tag.all(form => listed.has(form) or names.has(form))
+    }
+  }
+}
+
+test "an entry or a name with the very same apostrophes comes first" {
+  entries: List<Text> = ["don't", "don’t", "what's up", "what’s up", "O'Neil"]
+  listed = if each(true, false) { entries.reversed() } else { entries }
+  for entry in entries {
+    found = course_from(["O’Neil"], listed, ["[{entry}]", "[it={entry}]", "O’Neil"])
+    expect found.bank.sentences.map(kept => kept.topics) == [[:word(entry)], [:word(entry)], []]
+  }
+}
+
+test "a word is left out if only its apostrophes could tell which of two it is, and they don't" {
+  found = course_from([], ["o'er'", "o’er’"], [each("o'er’", "O'er’", "[over=o'er’]")])
+  expect found.warnings.map(warning => warning.message)
+    == [`left out: "o'er’" needs the same apostrophes as "o'er'" or "o’er’"`]
 }
