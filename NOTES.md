@@ -42,6 +42,8 @@ This was decided here. The owner may want another answer.
 - A `!` or `?` starts a sentence even after the dot of a figure or an abbreviation. Two full stops or more aren't a single one, even with spaces between them. A figure that ends in a sign, as in "12 €.", can end a sentence.
 - Other scripts' stops, such as `。` or the Greek question mark, leave it unclear whether a sentence starts. The commas of Chinese, Japanese and Arabic count as commas.
 - Unless it's inside a sentence, a word that starts with I needs a tag if it's listed with the Turkish dotless ı.
+- If several entries differ only in their apostrophes, a word or a tag that has those of none of them is left out, and a warning about brackets names them all. A word that's listed with and without its capital needs a tag, whatever apostrophes the two have.
+- The outline's words need the same apostrophes as in words.csv. Two sentences that differ only in their apostrophes aren't repeats.
 - Punctuation at a word's ends is part of it if it's listed that way, as with "Nr.". If it's listed both with and without, as with "Art." and "Art", it needs brackets wherever it could be either.
 - An invisible character beside a word, such as a zero-width space or a direction mark, counts as punctuation, but doesn't break a set phrase.
 - In looking for a set phrase, a contraction stands for its words in their order, so `[I'm=I+be] sorry` has "be sorry". Brackets may divide one of the phrase's words, so `[s'=si]il vous plaît` has "s'il vous plaît".
@@ -49,7 +51,7 @@ This was decided here. The owner may want another answer.
 - A warning about set phrases names each one in the sentence that needs brackets, as words.csv spells it.
 - A minus sign is also kept before a currency sign, a decimal point or a bracket, as in "-€5", "-.5" and `-[8]`. A dash that joins two figures, as in `[10]-[12]`, is no sign.
 - A dash is a minus sign before a word that only starts with a figure. So "-5°C" isn't the listed "5°C", and needs a tag or an entry of its own.
-- A name that's also in words.csv counts as a word, and has to be taught or explained.
+- A name that's also in words.csv, with the same apostrophes, counts as a word, and has to be taught or explained.
 - A review takes one sentence, which may serve several topics. A lesson has no limit on its length.
 - Sentences with fewer words to explain are chosen first, then those that the group has seen least, then those that meet the most needs.
 - A sentence appears at most once in a lesson, but may come back in a later one. A repeat in the bank is left out with a warning.

@@ -33,7 +33,7 @@ pub fn read(files: Files) -> Course {
   if not errors.is_empty() { fail Mistakes { errors } }
 
   var warnings = List<Problem>()
-  vocabulary = Vocabulary { meanings, names: Set.of(lessons.names) }
+  vocabulary = Vocabulary(meanings, Set.of(lessons.names))
   bank = read_bank(sentence_rows, vocabulary, topics_in(lessons), edit warnings)
   Course { outline: lessons, meanings, bank, warnings }
 }

@@ -1,7 +1,7 @@
 // Refuses a sentence that has a set phrase without brackets, such as "We give up.", since only the
 // tutor knows whether it means the phrase or its separate words.
 import unicode
-import ./tagging { BadSentence, Token, Vocabulary }
+import ./tagging { BadSentence, Token, Vocabulary, straightened }
 
 // A phrase is spelled out as its words' characters, and the spaces between them with their marks.
 type Step = letter(Char) | space(marks: Text)
@@ -137,7 +137,8 @@ fn without_scattered_tags(tokens: [Token]) -> List<Token> {
     if tag.has('+') or tag.count(" ") <= text.count(" ") { continue }
     var distances = List<Int>()
     for other_at, other in tokens {
-      if other is :word(part, some(other_tag), _) and other_tag == tag and part != text {
+      :word(part, some(other_tag), _) = other else continue
+      if straightened(other_tag) == straightened(tag) and straightened(part) != straightened(text) {
         distances.push((other_at - at).abs())
       }
     }
@@ -179,7 +180,7 @@ fn without_own_marks(marks: Str) -> Text {
 }
 
 // A phrase is split in the same way whichever of its words are listed, and with what punctuation.
-fn no_words() -> Vocabulary { Vocabulary { meanings: Map(), names: Set() } }
+fn no_words() -> Vocabulary { Vocabulary(Map(), Set()) }
 
 fn split(text: Str) -> List<Token> {
   var tokens = List<Token>()
@@ -196,11 +197,11 @@ fn words_in(tokens: [Token]) -> List<Text> {
 
 fn words_of_tag(tag: Str) -> List<Text> { words_in(split(tag.replace("+", " "))) }
 
-// Drops capitals, spaces and invisible characters. Turkish pairs I with ı and İ with i, so all four
-// count as one letter.
+// Drops capitals, spaces, invisible characters and an apostrophe's shape. Turkish pairs I with ı
+// and İ with i, so all four count as one letter.
 fn plain(text: Str) -> Text {
   visible = unicode.split_where(text, c => c.is_space() or tagging.is_invisible(c)).join("")
-  unicode.fold_full(unicode.lower_simple(visible)).replace("ı", "i")
+  unicode.fold_full(unicode.lower_simple(straightened(visible))).replace("ı", "i")
 }
 
 fn advice(entry: Text) -> Text {

@@ -34,7 +34,27 @@ pub fn join(pieces: [Piece]) -> Text {
 }
 
 // The word list, and the outline's names. Capitals matter, since "Sie" isn't "sie".
-pub data Vocabulary { meanings: Map<Text, Text>, names: Set<Text> }
+pub type Vocabulary {
+  pub readonly meanings: Map<Text, Text>,
+  pub readonly names: Set<Text>,
+  with_apostrophes: Map<Text, List<Text>>,  // The entries and names that have any.
+}
+  claim every key, forms in @with_apostrophes {
+    every form in forms { straightened(form) == key }
+  }
+
+pub fn Vocabulary.new(take meanings: Map<Text, Text>, take names: Set<Text>) -> Vocabulary {
+  var with_apostrophes = Map<Text, List<Text>>()
+  for form in meanings.keys() + names.keys() {
+    key = straightened(form)
+    if key.has('\'') { with_apostrophes.get_or_insert(key, []).push_unique(form) }
+  }
+
+  Vocabulary { meanings, names, with_apostrophes }
+}
+
+// A word processor types ’ for ', so the two match each other.
+pub fn straightened(text: Str) -> Text { text.replace("’", "'") }
 
 pub data BadSentence { message: Text }
 
@@ -63,7 +83,7 @@ pub fn parse(tagged: Str, vocabulary: Vocabulary) -> List<Piece> {
       :between(text) => pieces.push(Piece { text, role: :between, loose: text })
       :word(text, tag, _) => {
         place = place_after(pieces)
-        forms = if tag is some(typed) { forms_in(typed) } else { [] }
+        forms = if tag is some(typed) { vocabulary.forms_in(typed) } else { [] }
         role = if forms.is_empty() {
           vocabulary.role_of_untagged(text, place)
         } else {
@@ -182,7 +202,7 @@ fn Vocabulary.own_marks(self, lead: Str, bare: Str, trail: Str) -> (Text, Text) 
   for start in cuts(lead) {
     for end in cuts(trail).reversed() {
       word = "{lead[start..]}{bare}{trail[..end]}"
-      if @has(word) or @has(lower_first(word)) or (word == bare and not has_letter(bare)) {
+      if @matches(word) or @matches(lower_first(word)) or (word == bare and not has_letter(bare)) {
         own = (lead[start..], trail[..end])
         readings.push("{lead[..start]}[{word}]{trail[end..]}")
       }
@@ -228,33 +248,63 @@ fn is_number(text: Str) -> Bool {
 
 fn Vocabulary.has(self, form: Str) -> Bool { @meanings.has(form) or @names.has(form) }
 
-fn forms_in(tag: Str) -> List<Text> { tag.split('+').map(form => input.tidy(form)) }
+fn Vocabulary.matches(self, typed: Str) -> Bool {
+  @has(typed) or @with_apostrophes.has(straightened(typed))
+}
+
+// Gives a word the apostrophes that it's listed with. One that isn't listed stays as it is.
+fn Vocabulary.as_listed(self, typed: Str) -> Text {
+  claim if succeeds { straightened(result) == straightened(typed) }
+  claim if @has(typed) { succeeds and result == typed }
+
+  if @has(typed) { return typed }
+  forms = @with_apostrophes.get(straightened(typed)) else return typed
+  [only] = forms else {
+    choices = forms.map(form => "\"{form}\"").join(" or ")
+    fail BadSentence { message: "\"{typed}\" needs the same apostrophes as {choices}" }
+  }
+
+  only
+}
+
+fn Vocabulary.forms_in(self, tag: Str) -> List<Text> {
+  tag.split('+').map(form => @as_listed(input.tidy(form)))
+}
 
 fn Vocabulary.role_of_untagged(self, text: Str, place: Place) -> Role {
   // A word only escapes being taught if it's a name, or has no letters.
   claim if succeeds and result is not :words(_) {
     not @meanings.has(text)
-      and (@names.has(text)
-        or (place == :start and @names.has(lower_first(text)))
+      and (@is_name(text)
+        or (place == :start and @is_name(lower_first(text)))
         or not has_letter(text))
   }
 
+  form = @as_listed(text)
+
   // Only in Turkish and its like is this the small I, so it's never assumed.
-  if place != :inside and text.strip_prefix("I") is some(rest) and @has("ı{rest}") {
-    fail needs_tag(text, "ı{rest}")
+  if place != :inside and text.strip_prefix("I") is some(rest) and @matches("ı{rest}") {
+    fail needs_tag(text, form, @as_listed("ı{rest}"))
   }
 
   lowered = lower_first(text)
-  if place != :inside and lowered != text and @has(lowered) {
-    if @has(text) or place == :unclear { fail needs_tag(text, lowered) }
-    return @role_of_forms([lowered])
+  if place != :inside and lowered != text and @matches(lowered) {
+    small = @as_listed(lowered)
+    if @has(form) or place == :unclear { fail needs_tag(text, form, small) }
+    return @role_of_forms([small])
   }
 
-  if @has(text) or has_letter(text) { @role_of_forms([text]) } else { :free }
+  if @has(form) or has_letter(text) { @role_of_forms([form]) } else { :free }
 }
 
-fn needs_tag(text: Str, lowered: Str) -> BadSentence {
-  BadSentence { message: "\"{text}\" needs a tag: [{text}={text}] or [{text}={lowered}]" }
+spec fn Vocabulary.is_name(self, typed: Str) -> Bool {
+  any name: Text {
+    @names.has(name) and straightened(name) == straightened(typed)
+  }
+}
+
+fn needs_tag(text: Str, capital: Str, small: Str) -> BadSentence {
+  BadSentence { message: "\"{text}\" needs a tag: [{text}={capital}] or [{text}={small}]" }
 }
 
 // A name that's also in the word list counts as a word, so that it can't stand in for one.
@@ -294,10 +344,10 @@ fn without_capital(text: Str, tag: Str) -> Text {
 // "Maschinen" may be tagged "die Maschine".
 fn form_of_first_word(text: Str, tag: Str) -> Text {
   if text.has(' ') { return tag }
-  plain = text_search.fold(text)
+  plain = text_search.fold(straightened(text))
   unicode
       .split_where(tag, c => c is ' ' | '+')
-      .min_by(form => -plain.common_prefix(text_search.fold(form)).size)
+      .min_by(form => -plain.common_prefix(text_search.fold(straightened(form))).size)
     else panic("a tag that was accepted has a word")
 }
 

@@ -3,10 +3,7 @@ fn vocabulary() -> Vocabulary {
     "der, Maschine, laufen, zu, sie, Sie, morgen, guten Tag, E-Mail, Koch, 我, 是, ışık, "
       + "Nr., Art., Art"
   )
-  Vocabulary {
-    meanings: Map.of(words, word => (word, "a meaning")),
-    names: Set.of(input.split_list("Anna, Koch")),
-  }
+  Vocabulary(Map.of(words, word => (word, "a meaning")), Set.of(input.split_list("Anna, Koch")))
 }
 
 // Shows each piece that isn't punctuation as text=tag, or else why the sentence was refused.
@@ -79,10 +76,10 @@ test "a loose word keeps only a capital of its own" {
 }
 
 fn loose_word(tagged: Str, words: Str) -> Text {
-  listed = Vocabulary {
-    meanings: Map.of(input.split_list(words), word => (word, "a meaning")),
-    names: Set.of(input.split_list("Anna, Italie")),
-  }
+  listed = Vocabulary(
+    Map.of(input.split_list(words), word => (word, "a meaning")),
+    Set.of(input.split_list("Anna, Italie")),
+  )
 
   parse(tagged, listed)[0].loose
 }
@@ -148,14 +145,14 @@ test "a listed word is read as itself, whatever punctuation it has, or is next t
   letters = each("po", "z.B")
   word = "{own.0.text}{letters}{own.1.text}"
   sentence = "1 {around.0.text}{word}{around.1.text} 2"
-  var listed = Vocabulary { meanings: Map.of_pairs([(word, "a meaning")]), names: Set() }
+  listed = Vocabulary(Map.of_pairs([(word, "a meaning")]), Set())
   pieces = parse(sentence, listed)
   expect pieces.flat_map(piece => piece.words()) == [word] and join(pieces) == sentence
 
   // Where it could be either of two words, only the tutor can say which.
   if word != letters {
-    listed.meanings[letters] = "another meaning"
-    expect parse(sentence, listed) fails BadSentence { .. }
+    both = Vocabulary(Map.of_pairs([(word, "a meaning"), (letters, "another meaning")]), Set())
+    expect parse(sentence, both) fails BadSentence { .. }
   }
 }
 
@@ -291,7 +288,7 @@ test "no mark of any script lets a capital settle a word, but those that the tut
 
 test "a word that's listed with and without its capital needs a tag, in any script" {
   (capital, small) = each(("Weg", "weg"), ("Мир", "мир"), ("İl", "il"), ("Irak", "ırak"))
-  listed = Vocabulary { meanings: Map.of_pairs([(small, "a meaning")]), names: Set.of([capital]) }
+  listed = Vocabulary(Map.of_pairs([(small, "a meaning")]), Set.of([capital]))
   expect parse("{each("", "1? ", "1: ")}{capital}", listed) fails BadSentence {
     message: "\"{capital}\" needs a tag: [{capital}={capital}] or [{capital}={small}]",
   }
@@ -334,10 +331,7 @@ test loose_words {
 }
 
 test "a figure with a sign is another word than the one without" {
-  listed = Vocabulary {
-    meanings: Map.of(input.split_list("-1, 8, 5°C"), word => (word, "a meaning")),
-    names: Set(),
-  }
+  listed = Vocabulary(Map.of(input.split_list("-1, 8, 5°C"), word => (word, "a meaning")), Set())
 
   expect parse("-1 -8 8", listed).flat_map(piece => piece.words()) == ["-1", "8"]
   expect parse("-5°C", listed) fails BadSentence {
