@@ -782,3 +782,25 @@ fn key_sentences() -> List<Text> {
   key = saved("buyers-key.html").replace("<b>", "").replace("</b>", "").replace("&#39;", "'")
   key.split_text("<li lang=").list()[1..].map(item => copy item.split_in(ascii_set("<>")).list()[1])
 }
+
+test "a space just inside a bracket still parts two words in the key" with scenarios {
+  with_course(() => {
+    run = build_with_names(
+      "Anna, Paul",
+      2,
+      ["guten Tag, gehen"],
+      "guten Tag,hello\ngehen,to go",
+      """
+        [Guten Tag ]Anna!,Hello Anna!,
+        [Guten Tag] Anna!,Hello Anna!,
+        Anna[ ging=gehen].,Anna left.,
+        Anna [ ging = gehen ].,Anna left.,
+        """,
+    )
+    expect key_sentences().sorted() == ["Anna ging.", "Guten Tag Anna!"]
+    expect run == CommandResult {
+      stdout: "buyers: 2 questions, 0 of 0 reviews, 2 requests\n",
+      stderr: left_out_at([3], "it repeats line 2") + left_out_at([5], "it repeats line 4"),
+    }
+  })
+}
