@@ -125,6 +125,70 @@ test "the pieces spell the sentence without its tags" (fragments: List<Fragment>
   expect join(pieces) == fragments.map(fragment => fragment.printed).join("")
 }
 
+fn printed(tagged: Str) -> Text { join(parse(tagged, vocabulary())) }
+
+test printed {
+  "[die=der ]Maschine"     => "die Maschine"
+  "[die =der]Maschine"     => "dieMaschine"
+  "[zum= zu + der]Koch"    => "zumKoch"
+  "„[ Guten Tag ], Anna!“" => "„Guten Tag, Anna!“"
+  "[ Anna ]"               => "Anna"
+  "[Anna ][ Koch]"         => "Anna Koch"
+  "[Anna ],[ Koch]"        => "Anna, Koch"
+  "[Anna ],Koch [ zu]"     => "Anna ,Koch zu"
+  "[Anna ]Koch[ zu ]"      => "Anna Koch zu"
+}
+
+// A word, whether it's in brackets, and whether it has a space just inside each of them.
+data Typed { word: Spelling, is_bracketed: Bool, pads: (Bool, Bool), marks_after: Spacing }
+
+table Spelling | inside: Str      | text: Str {
+  plain        | "zu"             | "zu"
+  tagged       | "zum = zu + der" | "zum"
+  figure       | "8"              | "8"
+}
+
+table Spacing | text: Str {
+  nothing     | ""
+  space       | " "
+  comma       | ","
+  spaced      | ", "
+  dash        | "-"
+  unseen      | "\u{200b}"
+}
+
+test "two words have a space between them just if one was typed there" (drawn: List<Typed>) {
+  var sentence = "", words = List<Text>(), has_space_before = List<Bool>(), since_word = ""
+  for at, typed in drawn {
+    (left, right) = (if typed.pads.0 { " " } else { "" }, if typed.pads.1 { " " } else { "" })
+    can_be_bare =
+      typed.word != :tagged and (at == 0 or sentence.ends_with(" ") or sentence.ends_with("]"))
+    is_bracketed = typed.is_bracketed or not can_be_bare
+    sentence.add(
+      if is_bracketed { "[{left}{typed.word.inside}{right}]" } else { typed.word.inside }
+    )
+    sentence.add(typed.marks_after.text)
+    words.push(typed.word.text)
+    has_space_before.push(at > 0 and (since_word.has(' ') or (is_bracketed and typed.pads.0)))
+    since_word = "{if is_bracketed { right } else { "" }}{typed.marks_after.text}"
+  }
+
+  var rest = printed(sentence)
+  for at, word in words {
+    (between, some(after)) = rest.cut_text(word) else panic("{word} is missing")
+    expect between.count(" ") == if has_space_before[at] { 1 } else { 0 }
+    rest = copy after
+  }
+
+  expect rest == if drawn.last() is some(last) { last.marks_after.text } else { "" }
+}
+
+test "a space that's moved out of a bracket is read as if it had been typed there" {
+  before = each("zu", "[zu]", "8", "[8]", "Nr.", "zu.", "zu-")
+  after = each("zu", "[zu]", "-8", "-[8]", "[Morgen=morgen]")
+  expect parse("{before}[ 8 ]{after}", vocabulary()) == parse("{before} [8] {after}", vocabulary())
+}
+
 test "any text is split or refused, with no letter left untagged" (text: Text) {
   pieces = parse(text, vocabulary()) catch _ { return }
   expect pieces.all(piece => piece.role != :between or not has_letter(piece.text))
