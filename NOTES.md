@@ -20,6 +20,7 @@ This was decided here. The owner may want another answer.
 12. A hint is always the dictionary form that my tutor tagged its gap's word with.
 13. With hints off, every lesson and its code are just as they were before there were hints.
 14. Where it's unclear whether a sentence starts, a capital never lets one word pass for another.
+15. The key never joins two words that my tutor typed a space between, unless that space is beside `=` or `+`.
 
 ## Other rules that a user would notice
 - A gap's answer counts as printed if its letters appear anywhere in the exercise, even inside a longer word, in an English line, in a hint or in the heading, whatever their case, accents and punctuation, as with "E-Mail" and "email". They may run on over spaces from the start of a word, as with "Callcenter" and "call center". So very short words are seldom gaps, and get practiced in the other exercises.
@@ -44,6 +45,7 @@ This was decided here. The owner may want another answer.
 - Unless it's inside a sentence, a word that starts with I needs a tag if it's listed with the Turkish dotless ı.
 - If several entries differ only in their apostrophes, a word or a tag that has those of none of them is left out, and a warning about brackets names them all. A word that's listed with and without its capital needs a tag, whatever apostrophes the two have.
 - The outline's words need the same apostrophes as in words.csv. Two sentences that differ only in their apostrophes aren't repeats.
+- If two words only have spaces just inside both of their brackets, the second space is kept, so `[Hallo ],[ Anna]` is "Hallo, Anna".
 - Punctuation at a word's ends is part of it if it's listed that way, as with "Nr.". If it's listed both with and without, as with "Art." and "Art", it needs brackets wherever it could be either.
 - An invisible character beside a word, such as a zero-width space or a direction mark, counts as punctuation, but doesn't break a set phrase.
 - In looking for a set phrase, a contraction stands for its words in their order, so `[I'm=I+be] sorry` has "be sorry". Brackets may divide one of the phrase's words, so `[s'=si]il vous plaît` has "s'il vous plaît".

@@ -102,7 +102,7 @@ pub fn parse(tagged: Str, vocabulary: Vocabulary) -> List<Piece> {
 
 fn place_after(earlier: [Piece]) -> Place {
   at = earlier.find_last_where(piece => piece.role != :between) else return :start
-  (word, ending) = unicode.split_suffix_where(earlier[at].text, c => c.is_space() or is_silent(c))
+  (word, ending) = unicode.split_suffix_where(earlier[at].text, is_between)
 
   // These only finish a word's spelling, as in "l'", "ein-" or "Kollege(n)".
   (_, own) = unicode.split_prefix_where(ending, c => c is '\'' | '’' | '-' | ')')
@@ -121,11 +121,11 @@ fn place_after(earlier: [Piece]) -> Place {
 }
 
 pub fn tokens(tagged: Str, vocabulary: Vocabulary) -> List<Token> {
-  var found = List<Token>(), rest = tagged
+  var found = List<Token>(), rest = tagged, last_bracket: Str? = none
   loop {
     (outside, after_bracket) = rest.cut('[')
     if outside.has(']') { fail BadSentence { message: "a ] has no [" } }
-    add_untagged(edit found, outside, vocabulary)
+    add_untagged(edit found, with_spaces_from(last_bracket, outside, after_bracket), vocabulary)
     opened = after_bracket else return found
     (inside, closed) = opened.cut(']')
     if inside.has('[') { fail BadSentence { message: "a [ has no ]" } }
@@ -136,7 +136,25 @@ pub fn tokens(tagged: Str, vocabulary: Vocabulary) -> List<Token> {
     }
 
     add_bracketed(edit found, input.tidy(text), tag.map(forms => input.tidy(forms)))
+    last_bracket = inside
   }
+}
+
+// Moves a space out of the bracket on either side of `outside`, if two words would otherwise have
+// none between them. `before` and `after` are the text beyond those brackets, if there are any.
+fn with_spaces_from(before: Str?, outside: Str, after: Str?) -> Text {
+  var text = copy outside
+  if after is some(next) and next.starts_with(" ") {
+    (words, trail) = unicode.split_suffix_where(outside, is_between)
+    if not trail.has(' ') and (before is not none or not words.is_empty()) { text.add(" ") }
+  }
+
+  if before is some(last) and last.ends_with(" ") {
+    (lead, words) = unicode.split_prefix_where(text, is_between)
+    if not lead.has(' ') and (after is not none or not words.is_empty()) { return " {text}" }
+  }
+
+  text
 }
 
 // "-[8]" is read as "[-8]".
@@ -156,7 +174,7 @@ fn add_bracketed(edit found: List<Token>, text: Str, take tag: Text?) {
 pub fn add_untagged(edit found: List<Token>, text: Str, vocabulary: Vocabulary) {
   var rest = text
   while not rest.is_empty() {
-    (before, from_word) = unicode.split_prefix_where(rest, c => c.is_space() or is_silent(c))
+    (before, from_word) = unicode.split_prefix_where(rest, is_between)
     (chunk, _) = unicode.split_prefix_where(from_word, c => not c.is_space())
     (bare, trail) = unicode.split_suffix_where(chunk, is_silent)
     sign = minus_sign(found, before, bare)
@@ -220,6 +238,8 @@ fn Vocabulary.own_marks(self, lead: Str, bare: Str, trail: Str) -> (Text, Text) 
 fn cuts(text: Str) -> List<Size> {
   unicode.char_indices(text).map(((at, _)) => at) + [text.size]
 }
+
+fn is_between(c: Char) -> Bool { c.is_space() or is_silent(c) }
 
 // What's left off the ends of a word.
 pub fn is_silent(c: Char) -> Bool { is_punctuation(c) or is_invisible(c) }
