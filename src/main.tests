@@ -1,5 +1,6 @@
 // These tests run the real main on a simulated machine.
 import csv
+import file_details
 import random
 import server/scenarios {
   CommandResult, check_concurrent, read_file, read_file_bytes, remove_file, run_command,
@@ -802,5 +803,26 @@ test "a space just inside a bracket still parts two words in the key" with scena
       stdout: "buyers: 2 questions, 0 of 0 reviews, 2 requests\n",
       stderr: left_out_at([3], "it repeats line 2") + left_out_at([5], "it repeats line 4"),
     }
+  })
+}
+
+fn mode_of(name: Str) -> Int {
+  (file_details.metadata("out/{name}", follow: false) else panic("{name} isn't there")).mode
+}
+
+fn hand_out(count: Int) {
+  write_file("revised/outline.txt", "{small_outline}handed out: {count}")
+}
+
+test "a rebuild leaves a private key and record private" with scenarios {
+  with_course(() => {
+    _ = run_command("course out")
+    for name in ["buyers-key.html", "buyers-lessons.dat"] {
+      file_details.chmod("out/{name}", 0o600)
+    }
+
+    hand_out(each(0, 1))
+    expect run_command("revised out").exit_code == 0
+    expect (mode_of("buyers-key.html"), mode_of("buyers-lessons.dat")) == (0o600, 0o600)
   })
 }
