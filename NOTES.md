@@ -21,6 +21,7 @@ This was decided here. The owner may want another answer.
 13. With hints off, every lesson and its code are just as they were before there were hints.
 14. Where it's unclear whether a sentence starts, a capital never lets one word pass for another.
 15. The key never joins two words that my tutor typed a space between, unless that space is beside `=` or `+`.
+16. A run never lets more people read a file that it replaces. One that's cut short leaves no answers in a file that's more open than the one it stands for.
 
 ## Other rules that a user would notice
 - A gap's answer counts as printed if its letters appear anywhere in the exercise, even inside a longer word, in an English line, in a hint or in the heading, whatever their case, accents and punctuation, as with "E-Mail" and "email". They may run on over spaces from the start of a word, as with "Callcenter" and "call center". So very short words are seldom gaps, and get practiced in the other exercises.
@@ -66,4 +67,7 @@ This was decided here. The owner may want another answer.
 - The same course and kept lessons always give the same files. A change to the bank may change any lesson that isn't kept, and that lesson's code and the edition code then change too.
 - A course's file is refused if it's a link to one outside its folder, such as a shared bank, so that a course can't make the program read other files.
 - A run replaces its own files in the output folder, and leaves others alone, including those of a group that has been dropped.
+- If any group's workbook, key or record is a link, the run exits with 3 and changes nothing. It exits with 2 if the link keeps it from reading lessons that are to be kept.
+- If requests.csv is a link, it's replaced by a file that only its owner can read.
+- A read-only key, record or requests.csv is replaced, and stays read-only. A read-only workbook is refused.
 - A mistake in the course writes nothing. A run that's cut short may leave a workbook whose key has only the kept lessons, or with no key if none are kept, but never with another edition's.

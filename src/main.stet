@@ -3,6 +3,7 @@
 // Reads the tutor's files, and writes each group's workbook and key, and the requests. Only this
 // module touches the disk.
 import cli
+import file_details
 import io
 import system
 import ./changes
@@ -28,8 +29,6 @@ const exit_bad_course: u8 = 1
 const exit_unreadable: u8 = 2
 const exit_not_saved: u8 = 3
 
-const requests_file = "requests.csv"
-
 // Editors and spreadsheets may start a file with a byte-order mark.
 fn read_text(folder: Path, name: Str) -> Text {
   io.read_text("{folder}/{name}").trim_prefix("\u{feff}")
@@ -49,14 +48,63 @@ fn print_problems(severity: Str, problems: [Problem]) {
   }
 }
 
-data GroupFiles { workbook: Path, key: Path, record: Path, pending: Path }
+// A file that may be missing for part of a run, and after one that's cut short. Its permissions are
+// then those of its stand-in.
+data Output { path: Path, stand_in: Path, draft: Path }
+
+// One draft serves all the files, since the folder is locked.
+fn Output.new(folder: Path, name: Str, stand_in: Str) -> Output {
+  Output {
+    path: "{folder}/{name}",
+    stand_in: "{folder}/{stand_in}",
+    draft: "{folder}/.workbooks-draft",
+  }
+}
+
+// Writes `target` whole or not at all, and with this file's permissions from its first byte.
+fn Output.save_as(self, target: Path, contents: [u8]) {
+  io.remove(@draft, durable: false)
+  io.stage(if io.exists(@path) { @path } else { @stand_in }, contents, at: @draft)
+  io.rename(@draft, target)
+}
+
+fn Output.save(self, contents: [u8]) {
+  @save_as(@path, contents)
+  io.remove(@stand_in)
+}
+
+// Removes the file, and leaves an empty stand-in. There's no telling who could read through a link,
+// so the file that replaces one is private.
+fn Output.withdraw(self) {
+  if is_link(@path) {
+    io.save_private(@stand_in, [])
+  } else if io.exists(@path) {
+    @save_as(@stand_in, [])
+  }
+
+  io.remove(@path)
+}
+
+fn is_link(file: Path) -> Bool { file_details.metadata(file, follow: false)?.kind == :link }
+
+// The record's stand-in is the new record, while that's pending.
+data GroupFiles { workbook: Path, key: Output, record: Output }
 
 fn GroupFiles.new(folder: Path, group: Str) -> GroupFiles {
   GroupFiles {
     workbook: "{folder}/{group}-workbook.html",
-    key: "{folder}/{group}-key.html",
-    record: "{folder}/{group}-lessons.dat",
-    pending: "{folder}/{group}-lessons.new",
+    key: Output(folder, "{group}-key.html", "{group}-key.mode"),
+    record: Output(folder, "{group}-lessons.dat", "{group}-lessons.new"),
+  }
+}
+
+// A rename would put a file in a link's place, where more people might read it.
+fn GroupFiles.refuse_links(self) {
+  for file in [@workbook, @key.path, @key.stand_in, @record.path, @record.stand_in] {
+    if is_link(file) {
+      Log.line("workbooks: {file} is a link, which can't be replaced")
+      fail io.error(file, :denied)
+    }
   }
 }
 
@@ -84,10 +132,10 @@ fn lock_folder(outline: Outline, folder: Path) -> io.Lock {
 fn read_first_lessons(files: GroupFiles, count: Size) -> List<Handout> {
   if count == 0 { return [] }
   found = record.Found {
-    record: read_if_there(files.record),
-    pending: read_if_there(files.pending),
+    record: read_if_there(files.record.path),
+    pending: read_if_there(files.record.stand_in),
     workbook: read_if_there(files.workbook),
-    key: read_if_there(files.key),
+    key: read_if_there(files.key.path),
   }
 
   record.first_lessons(found, count)
@@ -126,33 +174,36 @@ fn check_kept(course: Course, kept: [List<Handout>]) {
 // The old requests go first, so that a run that's cut short can't leave them beside a workbook that
 // they don't describe.
 fn save(course: Course, books: [Workbook], lessons: [List<Handout>], folder: Path) {
-  io.remove("{folder}/{requests_file}")
-  for at, book in books {
-    save_group(course, book, lessons[at], GroupFiles(folder, book.group))
-  }
+  files = books.map(book => GroupFiles(folder, book.group))
+  for of_group in files { of_group.refuse_links() }
 
-  io.save("{folder}/{requests_file}", requests.render(course, books))
+  wanted = Output(folder, "requests.csv", "requests.mode")
+  wanted.withdraw()
+  for at, book in books { save_group(course, book, lessons[at], files[at]) }
+  wanted.save(requests.render(course, books))
 }
 
 // Wherever this is cut short, the workbook has its record and the kept lessons have their answers,
 // and no key is beside another edition's workbook.
 fn save_group(course: Course, book: Workbook, lessons: [Handout], files: GroupFiles) {
-  if read_if_there(files.pending) is some(left)
+  // This isn't a rename, since the record may have been made private after that run.
+  pending = files.record.stand_in
+  if read_if_there(pending) is some(left)
       and record.is_in_force(left, read_if_there(files.workbook)) {
-    io.rename(files.pending, files.record)
+    files.record.save(left)
   }
 
   bound = pages.bind(course, book.group, lessons)
-  io.save(files.pending, record.encode(lessons))
+  files.record.save_as(pending, record.encode(lessons))
   if book.kept.is_empty() {
-    io.remove(files.key)
+    files.key.withdraw()
   } else {
-    io.save(files.key, pages.stopgap_key(course, book.group, book.kept))
+    files.key.save(pages.stopgap_key(course, book.group, book.kept))
   }
 
   io.save(files.workbook, bound.workbook)
-  io.save(files.key, bound.key)
-  io.rename(files.pending, files.record)
+  files.key.save(bound.key)
+  io.rename(pending, files.record.path)
 }
 
 fn summary(book: Workbook, lessons: [Handout]) -> Text {

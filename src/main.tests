@@ -234,6 +234,9 @@ test "a course that can't be read exits with 2" with scenarios {
   })
 }
 
+// A run for one group needs no more than this.
+const most_syncs = 32
+
 test "a failing disk exits with 3, and leaves no file that contradicts another" with scenarios {
   with_course(() => {
     _ = run_command("revised out")
@@ -241,7 +244,7 @@ test "a failing disk exits with 3, and leaves no file that contradicts another" 
     _ = run_command("course out")
     old_files = output()
 
-    set_disk_fault(:error_after(each(0..24)), optional: true)
+    set_disk_fault(:error_after(each(0..=most_syncs)), optional: true)
     exit_code = run_command("revised out").exit_code
     set_disk_fault(:ok)
     left = output()
@@ -499,7 +502,7 @@ test "nor do two runs in a row on a failing disk" with scenarios {
     kept = first_lessons("engineers", 1) + first_lessons("buyers", 1)
 
     // The first stops anywhere in the engineers' files, and the second before their workbook.
-    for (bank, syncs) in [(first_week + written_since, each(0..12)), (full_bank, each(0..7))] {
+    for (bank, syncs) in [(first_week + written_since, each(0..26)), (full_bank, each(0..16))] {
       write_week("handed out: 1", bank)
       set_disk_fault(:error_after(syncs))
       expect run_command("course out").exit_code == 3
@@ -835,10 +838,11 @@ table Saved | file: Str              | marker: Str {
   requests  | "requests.csv"         | "sentences needed"
 }
 
-// The modes are in the order of `Saved.all`.
+// The modes are in the order of `Saved.all`. They're synced, or a power cut could undo them.
 fn set_modes(modes: [Int]) {
   for at, kind in Saved.all {
-    if io.exists("out/{kind.file}") { file_details.chmod("out/{kind.file}", modes[at]) }
+    file_details.chmod("out/{kind.file}", modes[at])
+    io.sync("out/{kind.file}")
   }
 }
 
@@ -893,8 +897,6 @@ fn run_until_disk_fails(syncs: Int) -> Bool {
   set_disk_fault(:ok)
   exit_code == 0
 }
-
-const most_syncs = 32
 
 test "nor does a failing disk, in two runs in a row" with scenarios {
   set_time_limit(120s)

@@ -21,6 +21,12 @@ grep -q Ersatzteil out/engineers-key.html
 test "$(grep -c Ersatzteil out/buyers-key.html)" = 0
 grep -q '^receptionists,5,word,warten,to wait,practice,1,Bitte warten Sie hier!' out/requests.csv
 
+# Files that have been made private stay so.
+umask 022
+chmod 600 out/*
+"$PROGRAM" "$example" out > /dev/null
+test "$(ls -lA out | grep -c '^-rw-------')" = 10
+
 # A rebuild changes nothing.
 "$PROGRAM" "$example" again > /dev/null
 diff -r out again
