@@ -960,3 +960,19 @@ test "requests that are a link are replaced by a file that nobody else can read"
     expect read_file("course/words.csv") == small_words
   })
 }
+
+test "a figure that's to be put in order keeps its decimal point" with scenarios {
+  with_course(() => {
+    run = build_with_names(
+      "Anna, Paul",
+      1,
+      ["add, mm"],
+      "add,addieren\nmm,Millimeter",
+      `Add .5 mm.,"Addiere 0,5 mm.",`,
+    )
+    expect run == CommandResult { stdout: "buyers: 1 question, 0 of 0 reviews, 0 requests\n" }
+    tiles = saved("buyers-workbook.html").split_text("<span class='tile'>").list()[1..]
+    expect tiles.map(tile => copy tile.cut('<').0).sorted() == [".5", "add", "mm"]
+    expect key_sentences() == ["Add .5 mm."]
+  })
+}
