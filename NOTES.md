@@ -13,7 +13,7 @@ This was decided here. The owner may want another answer.
 5. My tutor is only asked for a sentence when the bank has none left that would do.
 6. The key has the right answer to each of my questions, and words that I have to put in order aren't in order already.
 7. A listed set phrase whose words stand together is never read as separate words, unless my tutor has bracketed them that way.
-8. A figure that I have to put in order has the sign that it has in the key.
+8. A figure that I have to put in order has the sign and the decimal point that it has in the key.
 9. Every sentence that's left out has a warning that gives its line.
 10. A lesson that my tutor has marked as handed out never changes, in workbook or key, even after a run that failed or was cut short.
 11. Whatever I'm still owed is in the first lesson that isn't kept, or else my tutor is asked for it there.
@@ -53,7 +53,8 @@ This was decided here. The owner may want another answer.
 - A set phrase's own punctuation may be left out of a sentence, so "Yes please" has the listed "yes, please", and needs brackets.
 - A warning about set phrases names each one in the sentence that needs brackets, as words.csv spells it.
 - A minus sign is also kept before a currency sign, a decimal point or a bracket, as in "-€5", "-.5" and `-[8]`. A dash that joins two figures, as in `[10]-[12]`, is no sign.
-- A dash is a minus sign before a word that only starts with a figure. So "-5°C" isn't the listed "5°C", and needs a tag or an entry of its own.
+- A decimal point may stand outside a figure's brackets, as in `.[5]`. An invisible character on either side of it makes no difference.
+- A dash is a minus sign before a word that only starts with a figure. So "-5°C" isn't the listed "5°C", and needs a tag or an entry of its own. The same goes for a decimal point, as in ".5mm".
 - A name that's also in words.csv, with the same apostrophes, counts as a word, and has to be taught or explained.
 - A review takes one sentence, which may serve several topics. A lesson has no limit on its length.
 - Sentences with fewer words to explain are chosen first, then those that the group has seen least, then those that meet the most needs.

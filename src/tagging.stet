@@ -157,7 +157,7 @@ fn with_spaces_from(before: Str?, outside: Str, after: Str?) -> Text {
   text
 }
 
-// "-[8]" is read as "[-8]".
+// "-[8]" is read as "[-8]", and ".[5]" as "[.5]".
 fn add_bracketed(edit found: List<Token>, text: Str, take tag: Text?) {
   var before = ""
   if found.last() is some(:between(marks)) {
@@ -165,9 +165,9 @@ fn add_bracketed(edit found: List<Token>, text: Str, take tag: Text?) {
     _ = found.pop()
   }
 
-  sign = minus_sign(found, before, text)
-  if before != sign { found.push(:between(before.trim_suffix(sign))) }
-  found.push(:word("{sign}{text}", tag, true))
+  prefix = sign_and_point(found, before, text)
+  if before != prefix { found.push(:between(before.trim_suffix(prefix))) }
+  found.push(:word("{prefix}{text}", tag, true))
 }
 
 // Punctuation inside a word, as in "E-Mail" or "12,50", is part of it.
@@ -177,17 +177,32 @@ pub fn add_untagged(edit found: List<Token>, text: Str, vocabulary: Vocabulary) 
     (before, from_word) = unicode.split_prefix_where(rest, is_between)
     (chunk, _) = unicode.split_prefix_where(from_word, c => not c.is_space())
     (bare, trail) = unicode.split_suffix_where(chunk, is_silent)
-    sign = minus_sign(found, before, bare)
-    (_, lead) = unicode.split_suffix_where(before.trim_suffix(sign), is_silent)
-    (own_lead, own_trail) = vocabulary.own_marks(lead, "{sign}{bare}", trail)
-    between = before.trim_suffix("{own_lead}{sign}")
+    prefix = sign_and_point(found, before, bare)
+    (_, lead) = unicode.split_suffix_where(before.trim_suffix(prefix), is_silent)
+    (own_lead, own_trail) = vocabulary.own_marks(lead, "{prefix}{bare}", trail)
+    between = before.trim_suffix("{own_lead}{prefix}")
     if not between.is_empty() { found.push(:between(between)) }
     if not bare.is_empty() {
-      found.push(:word("{own_lead}{sign}{bare}{own_trail}", none, false))
+      found.push(:word("{own_lead}{prefix}{bare}{own_trail}", none, false))
     }
 
     rest = from_word.trim_prefix(bare).trim_prefix(own_trail)
   }
+}
+
+// Returns the end of `before` that's part of the word because that's a figure.
+fn sign_and_point(earlier: [Token], before: Str, word: Str) -> Text {
+  sign = minus_sign(earlier, before, word)
+  if sign.is_empty() { decimal_point(earlier, before, word) } else { sign }
+}
+
+// A single full stop directly before a digit is one, unless it directly follows a word.
+fn decimal_point(earlier: [Token], before: Str, word: Str) -> Text {
+  if not starts_with_digit(word) { return "" }
+  (other_marks, dots) = unicode.split_suffix_where(before, c => c == '.' or is_invisible(c))
+  (_, some(unseen)) = dots.cut('.') else return ""
+  follows_word = other_marks.is_empty() and not earlier.is_empty()
+  if unseen.has('.') or follows_word { "" } else { ".{unseen}" }
 }
 
 // Returns the end of `before` that's the word's minus sign, or "" if it has none. A decimal point
@@ -207,7 +222,12 @@ fn minus_sign(earlier: [Token], before: Str, word: Str) -> Text {
 
 fn starts_with_figure(word: Str) -> Bool {
   (_, amount) = unicode.split_prefix_where(word, c => unicode.category(c) == :currency_symbol)
-  amount.bytes.decode_char(0) is some((first, _)) and unicode.is_digit(first)
+  starts_with_digit(amount.trim_prefix("."))
+}
+
+fn starts_with_digit(text: Str) -> Bool {
+  (_, visible) = unicode.split_prefix_where(text, is_invisible)
+  visible.bytes.decode_char(0) is some((first, _)) and unicode.is_digit(first)
 }
 
 // A word processor or an input method may give any of these for the hyphen key.
