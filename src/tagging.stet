@@ -103,10 +103,14 @@ pub fn parse(tagged: Str, vocabulary: Vocabulary) -> List<Piece> {
 fn place_after(earlier: [Piece]) -> Place {
   at = earlier.find_last_where(piece => piece.role != :between) else return :start
   (word, ending) = unicode.split_suffix_where(earlier[at].text, is_between)
+  since = earlier[at + 1..]
+
+  // To save time.
+  if ending.is_empty() and since.all(piece => piece.text == " ") { return :inside }
 
   // These only finish a word's spelling, as in "l'", "ein-" or "Kollege(n)".
   (_, own) = unicode.split_prefix_where(ending, c => c is '\'' | '’' | '-' | ')')
-  marks = "{own}{join(earlier[at + 1..])}".char_list().filter(c => not is_invisible(c))
+  marks = "{own}{join(since)}".char_list().filter(c => not is_invisible(c))
   if marks.all(c => c.is_space() or input.is_comma(c)) { return :inside }
   if marks.any(c => c is '!' | '?' | '¡' | '¿') { return :start }
 
