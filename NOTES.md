@@ -1,9 +1,7 @@
 # Notes
 
 ## Open questions
-This was decided here. The owner may want another answer.
-
-- **What if a hint would print a gap's answer, as "(heißen)" does for "heiße", or "(anrufen)" for "an"?** Rule 2 wins, so that word isn't a gap there. The sentence gets another gap, or goes to another exercise. So with hints on, a form that's spelled inside its dictionary form is never a gap, which in German rules out the present tense of most verbs after "ich".
+None.
 
 ## Rules that must always hold
 1. I'm never asked to use a word that my group hasn't been taught, unless it's explained right there, and never grammar that we haven't been taught.
@@ -18,7 +16,7 @@ This was decided here. The owner may want another answer.
 10. A lesson that my tutor has marked as handed out never changes, in workbook or key, even after a run that failed or was cut short.
 11. Whatever I'm still owed is in the first lesson that isn't kept, or else my tutor is asked for it there.
 12. A hint is always the dictionary form that my tutor tagged its gap's word with.
-13. With hints off, every lesson and its code are just as they were before there were hints.
+13. With hints off, every lesson and its code are just as they'd be if the program had no hints.
 14. Where it's unclear whether a sentence starts, a capital never lets one word pass for another.
 15. The key never joins two words that my tutor typed a space between, unless that space is beside `=` or `+`.
 16. A run never lets more people read a file that it replaces. One that's cut short leaves no answers in a file that's more open than the one it stands for.
@@ -62,6 +60,7 @@ This was decided here. The owner may want another answer.
 - A second reading of a sentence is a repeat. If "Sie kommen." is in the bank for both "you" and "they", the second is left out, and the tutor may be asked for a sentence on "sie".
 - About a third of a lesson's sentences go to each kind of exercise. Translation is into the language that's being learned.
 - A gap asks for a new, due or owed word, in a sentence of two words or more. An ordering needs three, and drops the punctuation and the starting capital. If its shuffled words still spell the sentence, it becomes a translation.
+- With hints on, a form that's spelled inside its dictionary form is never a gap, which in German rules out the present tense of most verbs after "ich".
 - With hints on, a tagged word that's new, due or owed is tried as the gap before any untagged one, even a new one. An untagged word is only the gap if each tagged one would give an answer away.
 - A contraction's hint has all the words of its tag, including a name, so `[Anna's=Anna+be]` shows "(Anna + be)".
 - The key gives only the bank's sentence, though other orders and translations may be right.

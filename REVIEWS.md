@@ -1,5 +1,12 @@
 # Reviews
 
+## What's still open
+- Bugs 1, 2, 6, 7 and 9 are fixed, and so is the `.5` of bug 3.
+- Bugs 5, 8 and 11 are open, and so is the rest of bug 3: `-½`, `‰`, `％` and `٪`.
+- Bug 4's sentence now has the tiles `Anna`, `nein`, `nein`. Its kind is open: an order that differs only in capitals still passes.
+- Bug 10's sentences are still left out, by the owner's rule on where a sentence starts. The warning now asks for a tag. The `Mr. Green` of bug 6 is that rule's limit, which README.md gives.
+- The owner has answered all the questions below: the behavior stays as it's described there.
+
 ## 2027-01-08, at 5c1e00d
 Five bugs, each seen in the built program. None loses data or changes a kept lesson.
 
