@@ -1,10 +1,10 @@
 // A run of questions under one heading, none of which gives away a gap's answer.
 import text_search
 import unicode
+import ./characters
 import ./input
 import ./outline { Topic }
 import ./question { Card, Question }
-import ./tagging
 
 pub table Kind | instruction: Str {
   gap          | "Fill the gaps"
@@ -103,7 +103,7 @@ fn gives_away(text: Str, question: Question) -> Bool {
   claim if question.task is :gap(_, hidden, _, _) and text.contains(hidden) { result }
 
   :gap(_, answer, _, _) = question.task else return false
-  not tagging.has_letter(answer) or is_printed_in(answer, text)
+  not characters.has_letter(answer) or is_printed_in(answer, text)
 }
 
 // Part of a longer word counts, as "Maschine" can be copied from "Kaffeemaschinen". Punctuation may

@@ -1,7 +1,8 @@
 // Refuses a sentence that has a set phrase without brackets, such as "We give up.", since only the
 // tutor knows whether it means the phrase or its separate words.
 import unicode
-import ./tagging { BadSentence, Token, Vocabulary, straightened }
+import ./characters { is_invisible, is_silent, straightened }
+import ./tagging { BadSentence, Token, Vocabulary }
 
 // A phrase is spelled out as its words' characters, and the spaces between them with their marks.
 type Step = letter(Char) | space(marks: Text)
@@ -168,15 +169,15 @@ fn word_for_word(token: Token) -> List<Token> {
 fn readings(token: Token) -> List<List<Token>> {
   :word(text, tag, true) = token else return [[token]]
   forms = tag else return [split(text)]
-  (lead, _) = unicode.split_prefix_where(text, tagging.is_silent)
-  (_, trail) = unicode.split_suffix_where(text, tagging.is_silent)
-  as_tagged = "{without_own_marks(lead)}{words_of_tag(forms).join(" ")}{without_own_marks(trail)}"
+  (lead, _) = unicode.split_prefix_where(text, is_silent)
+  (_, trail) = unicode.split_suffix_where(text, is_silent)
+  as_tagged = "{breaking_marks(lead)}{words_of_tag(forms).join(" ")}{breaking_marks(trail)}"
   [split(text), split(as_tagged)]
 }
 
-// These marks belong to a word's spelling, as in "[goin'=go]" or "[Nr.=Nummer]".
-fn without_own_marks(marks: Str) -> Text {
-  unicode.split_where(marks, c => c is '.' | '\'' | '’' | '-').join("")
+// These would break a phrase if they stood outside the bracket, so they do inside it too.
+fn breaking_marks(marks: Str) -> Text {
+  unicode.split_where(marks, characters.keeps_phrase_together).join("")
 }
 
 // A phrase is split in the same way whichever of its words are listed, and with what punctuation.
@@ -200,7 +201,7 @@ fn words_of_tag(tag: Str) -> List<Text> { words_in(split(tag.replace("+", " ")))
 // Drops capitals, spaces, invisible characters and an apostrophe's shape. Turkish pairs I with ı
 // and İ with i, so all four count as one letter.
 fn plain(text: Str) -> Text {
-  visible = unicode.split_where(text, c => c.is_space() or tagging.is_invisible(c)).join("")
+  visible = unicode.split_where(text, c => c.is_space() or is_invisible(c)).join("")
   unicode.fold_full(unicode.lower_simple(straightened(visible))).replace("ı", "i")
 }
 

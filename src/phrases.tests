@@ -49,6 +49,7 @@ test named {
   "go on", "We [goin'=go] on."                              => "go on"
   "Nummer eins", "[Nr.=Nummer] eins"                        => "Nummer eins"
   "5 Grad|-5 Grad", "-5 [Grad]"                             => "-5 Grad"
+  "give up", "We [(give)=give] up."                         => "kept"
   "Nr. 1", "der Nr. 1"                                      => "Nr. 1"
   "be sorry", "[I'm=I+be] sorry."                           => "be sorry"
   "bis zu|zu der Zeit", "bis [zur=zu+der] Zeit"             => "bis zu|zu der Zeit"
@@ -64,7 +65,7 @@ test "a phrase is found wherever brackets divide one of its words" {
   letters = phrase.char_list().map(c => "{c}")
   at = each(0..letters.size)
   (head, tail) = (letters[..at].join(""), letters[at..].join(""))
-  if not tagging.has_letter(head) or not tagging.has_letter(tail) { return }
+  if not characters.has_letter(head) or not characters.has_letter(tail) { return }
   if head.ends_with(" ") or tail.starts_with(" ") { return }
   expect named(phrase, "[{head}=it]{tail}") == phrase
   expect named(phrase, "{head}[{tail}=it]") == phrase

@@ -5,6 +5,7 @@
 // brackets would be read as its separate words, so phrases.stet refuses it first.
 import text_search
 import unicode
+import ./characters { has_letter, is_between, is_invisible, is_silent, straightened }
 import ./input
 
 pub type Role =
@@ -52,9 +53,6 @@ pub fn Vocabulary.new(take meanings: Map<Text, Text>, take names: Set<Text>) -> 
 
   Vocabulary { meanings, names, with_apostrophes }
 }
-
-// A word processor types ’ for ', so the two match each other.
-pub fn straightened(text: Str) -> Text { text.replace("’", "'") }
 
 pub data BadSentence { message: Text }
 
@@ -108,8 +106,7 @@ fn place_after(earlier: [Piece]) -> Place {
   // To save time.
   if ending.is_empty() and since.all(piece => piece.text == " ") { return :inside }
 
-  // These only finish a word's spelling, as in "l'", "ein-" or "Kollege(n)".
-  (_, own) = unicode.split_prefix_where(ending, c => c is '\'' | '’' | '-' | ')')
+  (_, own) = unicode.split_prefix_where(ending, characters.keeps_sentence_going)
   marks = "{own}{join(since)}".char_list().filter(c => not is_invisible(c))
   if marks.all(c => c.is_space() or input.is_comma(c)) { return :inside }
   if marks.any(c => c is '!' | '?' | '¡' | '¿') { return :start }
@@ -261,29 +258,6 @@ fn Vocabulary.own_marks(self, lead: Str, bare: Str, trail: Str) -> (Text, Text) 
 // Each place where the text can be cut, including its ends.
 fn cuts(text: Str) -> List<Size> {
   unicode.char_indices(text).map(((at, _)) => at) + [text.size]
-}
-
-fn is_between(c: Char) -> Bool { c.is_space() or is_silent(c) }
-
-// What's left off the ends of a word.
-pub fn is_silent(c: Char) -> Bool { is_punctuation(c) or is_invisible(c) }
-
-// Such as a zero-width space or a direction mark, which mustn't become a blank word.
-pub fn is_invisible(c: Char) -> Bool {
-  (unicode.is_default_ignorable(c) or unicode.category(c) == :control)
-    and not unicode.is_letter(c)
-    and not c.is_space()
-}
-
-// Unicode calls % and its like punctuation, but they're read aloud.
-fn is_punctuation(c: Char) -> Bool {
-  unicode.category(c).label.starts_with("P") and c is not '%' | '&' | '#' | '§' | '@'
-}
-
-pub fn has_letter(text: Str) -> Bool {
-  claim result == any c in text.chars { unicode.is_letter(c) }
-
-  text.char_list().any(unicode.is_letter)
 }
 
 fn is_number(text: Str) -> Bool {

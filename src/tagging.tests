@@ -345,7 +345,7 @@ test "a word's place goes by the marks since the last word" (marks: List<Mark>) 
 test "no mark of any script lets a capital settle a word, but those that the tutor is told of" {
   for code in 0..0x20000 {
     c = Char.of(u32(code)) else continue
-    if not is_punctuation(c) or c is '[' | ']' or ".!?¡¿,，、،".contains("{c}") { continue }
+    if not characters.is_punctuation(c) or "[].!?¡¿,，、،".contains("{c}") { continue }
     for before in ["zu{c} ", "zu {c}", "zu{c}{c}{c} "] { expect place_taken(before) == :unclear }
   }
 }
