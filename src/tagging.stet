@@ -6,6 +6,7 @@
 import text_search
 import unicode
 import ./characters { has_letter, is_between, is_invisible, is_silent, straightened }
+import ./figures
 import ./input
 
 pub type Role =
@@ -113,7 +114,7 @@ fn place_after(earlier: [Piece]) -> Place {
 
   // A word's own dot may only mark an abbreviation, and a figure's an ordinal.
   (_, last_part) = unicode.split_suffix_where(word, c => not c.is_space())
-  is_ordinal = is_number(last_part) and marks.first() == '.'
+  is_ordinal = figures.is_number(last_part) and marks.first() == '.'
   if marks.count(c => c == '.') == 1 and not own.has('.') and not is_ordinal {
     :start
   } else {
@@ -166,7 +167,7 @@ fn add_bracketed(edit found: List<Token>, text: Str, take tag: Text?) {
     _ = found.pop()
   }
 
-  prefix = sign_and_point(found, before, text)
+  prefix = figures.sign_and_point(last_word(found), before, text)
   if before != prefix { found.push(:between(before.trim_suffix(prefix))) }
   found.push(:word("{prefix}{text}", tag, true))
 }
@@ -178,7 +179,7 @@ pub fn add_untagged(edit found: List<Token>, text: Str, vocabulary: Vocabulary) 
     (before, from_word) = unicode.split_prefix_where(rest, is_between)
     (chunk, _) = unicode.split_prefix_where(from_word, c => not c.is_space())
     (bare, trail) = unicode.split_suffix_where(chunk, is_silent)
-    prefix = sign_and_point(found, before, bare)
+    prefix = figures.sign_and_point(last_word(found), before, bare)
     (_, lead) = unicode.split_suffix_where(before.trim_suffix(prefix), is_silent)
     (own_lead, own_trail) = vocabulary.own_marks(lead, "{prefix}{bare}", trail)
     between = before.trim_suffix("{own_lead}{prefix}")
@@ -191,48 +192,9 @@ pub fn add_untagged(edit found: List<Token>, text: Str, vocabulary: Vocabulary) 
   }
 }
 
-// Returns the end of `before` that's part of the word because that's a figure.
-fn sign_and_point(earlier: [Token], before: Str, word: Str) -> Text {
-  sign = minus_sign(earlier, before, word)
-  if sign.is_empty() { decimal_point(earlier, before, word) } else { sign }
+fn last_word(found: [Token]) -> Str? {
+  if found.last() is some(:word(text, _, _)) { text } else { none }
 }
-
-// A single full stop directly before a digit is one, unless it directly follows a word.
-fn decimal_point(earlier: [Token], before: Str, word: Str) -> Text {
-  if not starts_with_digit(word) { return "" }
-  (other_marks, dots) = unicode.split_suffix_where(before, c => c == '.' or is_invisible(c))
-  (_, some(unseen)) = dots.cut('.') else return ""
-  follows_word = other_marks.is_empty() and not earlier.is_empty()
-  if unseen.has('.') or follows_word { "" } else { ".{unseen}" }
-}
-
-// Returns the end of `before` that's the word's minus sign, or "" if it has none. A decimal point
-// may follow the dash, as in "-.5", and is then returned with it.
-fn minus_sign(earlier: [Token], before: Str, word: Str) -> Text {
-  if not starts_with_figure(word) { return "" }
-  (to_dash, after_dash) = unicode.split_suffix_where(before, c => c is '.' | ',' or is_invisible(c))
-  dash = to_dash.char_list().last() else return ""
-  if not is_hyphen_or_en_dash(dash) or after_dash.count(".") + after_dash.count(",") > 1 {
-    return ""
-  }
-
-  sign = "{dash}{after_dash}"
-  is_range = sign == before and earlier.last() is some(:word(last, _, _)) and is_number(last)
-  if is_range { "" } else { sign }
-}
-
-fn starts_with_figure(word: Str) -> Bool {
-  (_, amount) = unicode.split_prefix_where(word, c => unicode.category(c) == :currency_symbol)
-  starts_with_digit(amount.trim_prefix("."))
-}
-
-fn starts_with_digit(text: Str) -> Bool {
-  (_, visible) = unicode.split_prefix_where(text, is_invisible)
-  visible.bytes.decode_char(0) is some((first, _)) and unicode.is_digit(first)
-}
-
-// A word processor or an input method may give any of these for the hyphen key.
-fn is_hyphen_or_en_dash(c: Char) -> Bool { c is '-' | '\u{2010}' | '\u{2011}' | '﹣' | '－' | '–' }
 
 // Punctuation at a word's ends is only part of it if it's listed that way, as "Nr." may be.
 fn Vocabulary.own_marks(self, lead: Str, bare: Str, trail: Str) -> (Text, Text) {
@@ -258,10 +220,6 @@ fn Vocabulary.own_marks(self, lead: Str, bare: Str, trail: Str) -> (Text, Text) 
 // Each place where the text can be cut, including its ends.
 fn cuts(text: Str) -> List<Size> {
   unicode.char_indices(text).map(((at, _)) => at) + [text.size]
-}
-
-fn is_number(text: Str) -> Bool {
-  not has_letter(text) and text.char_list().last() is some(c) and unicode.is_digit(c)
 }
 
 fn Vocabulary.has(self, form: Str) -> Bool { @meanings.has(form) or @names.has(form) }

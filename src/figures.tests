@@ -1,0 +1,68 @@
+import ./input
+import ./tagging { BadSentence, Vocabulary, parse, tags, vocabulary }
+
+fn loose_words(tagged: Str) -> List<Text> {
+  parse(tagged, vocabulary()).filter(piece => piece.role != :between).map(piece => piece.loose)
+}
+
+test "a figure keeps its minus sign, and is read as if it were bracketed with it" {
+  sign = each("-", "–", "\u{2010}", "\u{2011}", "﹣", "－", "−", "-\u{2060}")
+  for figure in ["8", "0,5", "10-12", "20%", "８", "٨", "€5", ".5"] {
+    for before in ["", "zu ", "zu (", "zu – ", "zu -", "zu \u{200e}", "[是]", "Nr. ", "3 "] {
+      for after in ["", ".", ") zu", "[是]"] {
+        sentence = "{before}{sign}{figure}{after}"
+        expect loose_words(sentence).has("{sign}{figure}")
+        expect parse(sentence, vocabulary())
+          == parse("{before}[{sign}{figure}]{after}", vocabulary())
+      }
+    }
+  }
+}
+
+test "a figure keeps its decimal point, wherever its brackets start" {
+  figure = each("", "-", "–") + each(".", ".\u{200e}") + each("5", "25%", "５", "٥", "5-.7")
+  for before in ["", "zu ", "zu (", "zu – ", "zu. ", "zu ... ", "[zu],", "[zu ]", "Nr. ", "3 "] {
+    for after in ["", ".", ") zu", " Sie", "[是]"] {
+      sentence = "{before}{figure}{after}"
+      expect loose_words(sentence).has(figure)
+      for (at, _) in unicode.char_indices(figure) {
+        if figure[..at].char_list().any(unicode.is_digit) { break }
+        expect parse("{before}{figure[..at]}[{figure[at..]}]{after}", vocabulary())
+          == parse(sentence, vocabulary())
+      }
+    }
+  }
+}
+
+test "a figure's sign may stand outside its brackets" {
+  sign = each("-", "–")
+  expect loose_words("zu {sign}[8].") == ["zu", "{sign}8"]
+  expect tags("zu ({sign}[8=der])") == "zu=zu {sign}8=der"
+}
+
+test loose_words {
+  "zu - 8"          => ["zu", "8"]
+  "– 8 zu"          => ["8", "zu"]
+  "zu —8"           => ["zu", "8"]
+  "-zu –Anna"       => ["zu", "Anna"]
+  "-(8) 8,- -€"     => ["8", "8", "€"]
+  "10-12 10–12"     => ["10-12", "10–12"]
+  "10 - 12"         => ["10", "12"]
+  "[10]-12 1-[2]"   => ["10", "12", "1", "2"]
+  "[10]–[12] [-8]"  => ["10", "12", "-8"]
+  "[zu].5 zu.[5]"   => ["zu", "5", "zu", "5"]
+  "[zu]\u{200e}.5"  => ["zu", "5"]
+  "Nr.[5] [1].5"    => ["Nr.", "5", "1", "5"]
+  "zu ...5 ..5 . 5" => ["zu", "5", "5", "5"]
+  "zu .€5 .zu"      => ["zu", "€5", "zu"]
+  "[1]-.5 .5-[.7]"  => ["1", ".5", ".5", ".7"]
+}
+
+test "a figure with a sign or a point is another word than the one without" {
+  listed = Vocabulary(Map.of(input.split_list("-1, 8, 5°C"), word => (word, "a meaning")), Set())
+
+  expect parse("-1 -8 .8 8", listed).flat_map(piece => piece.words()) == ["-1", "8"]
+  expect parse("-5°C", listed) fails BadSentence {
+    message: "\"-5°C\" isn't in the word list or among the names",
+  }
+}
