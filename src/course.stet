@@ -1,10 +1,10 @@
 // Reads the tutor's three files, and checks them against each other.
 import ./bank { Bank }
-import ./input { Problem, Row }
+import ./input { BadSentence, Problem, Row }
 import ./outline { Outline, Topic }
 import ./phrases { Phrases }
 import ./sentence { Sentence }
-import ./tagging { BadSentence, Vocabulary }
+import ./tagging { Vocabulary }
 
 pub data Files { outline: Text, words: Text, sentences: Text }
 

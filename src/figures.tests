@@ -1,5 +1,5 @@
-import ./input
-import ./tagging { BadSentence, Vocabulary, parse, tags, vocabulary }
+import ./input { BadSentence }
+import ./tagging { Vocabulary, parse, tags, vocabulary }
 
 fn loose_words(tagged: Str) -> List<Text> {
   parse(tagged, vocabulary()).filter(piece => piece.role != :between).map(piece => piece.loose)

@@ -13,6 +13,9 @@ pub fn Problem.describe(self) -> Text {
   if @line is some(line) { "{@file}:{line}: {@message}" } else { "{@file}: {@message}" }
 }
 
+// Why a sentence has to be left out of the bank.
+pub data BadSentence { message: Text }
+
 // Puts typed text in one form, so that it matches however its accents and spaces were typed.
 pub fn tidy(text: Str) -> Text {
   normal = unicode.nfc(text)

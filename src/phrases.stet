@@ -1,8 +1,12 @@
 // Refuses a sentence that has a set phrase without brackets, such as "We give up.", since only the
 // tutor knows whether it means the phrase or its separate words.
+//
+// Phrases and sentences are both split into bare words here, so a phrase is found whichever of its
+// words are listed, and with whatever punctuation.
 import unicode
 import ./characters { is_invisible, is_silent, straightened }
-import ./tagging { BadSentence, Token, Vocabulary }
+import ./input { BadSentence }
+import ./splitting { Token }
 
 // A phrase is spelled out as its words' characters, and the spaces between them with their marks.
 type Step = letter(Char) | space(marks: Text)
@@ -25,7 +29,7 @@ data Run {
 pub fn Phrases.new(entries: [Text]) -> Phrases {
   var phrases = Phrases { nodes: [Node {}] }
   for entry in entries {
-    tokens = split(entry)
+    tokens = splitting.untagged(entry)
     if words_in(tokens).size < 2 { continue }
     var node = root, marks = ""
     for token in tokens {
@@ -56,7 +60,7 @@ fn Phrases.add_step(edit self, node: Size, step: Step) -> Size {
 pub fn Phrases.check(self, tagged: Str) {
   if @nodes[root].next.is_empty() { return }
   var runs = List<Run>(), unclear = List<Text>()
-  sentence = without_scattered_tags(tagging.tokens(tagged, no_words()))
+  sentence = without_scattered_tags(splitting.sentence(tagged, splitting.no_own_marks))
   for token in sentence.flat_map(it => word_for_word(it)) {
     is_bracketed = token is :word(_, _, true)
     var longer = Set<Run>()
@@ -154,7 +158,7 @@ fn without_scattered_tags(tokens: [Token]) -> List<Token> {
 // Turns "[gave up=give up]" into "[gave=give] [up=up]", so that each word can match either way.
 fn word_for_word(token: Token) -> List<Token> {
   :word(text, some(tag), _) = token else return [token]
-  var tokens = split(text)
+  var tokens = splitting.untagged(text)
   forms = words_of_tag(tag)
   if forms.size < 2 or forms.size != words_in(tokens).size { return [token] }
   var left = forms.reversed()
@@ -168,11 +172,11 @@ fn word_for_word(token: Token) -> List<Token> {
 // A bracket is read both as it's spelled, and with its tag's words in place of its own.
 fn readings(token: Token) -> List<List<Token>> {
   :word(text, tag, true) = token else return [[token]]
-  forms = tag else return [split(text)]
+  forms = tag else return [splitting.untagged(text)]
   (lead, _) = unicode.split_prefix_where(text, is_silent)
   (_, trail) = unicode.split_suffix_where(text, is_silent)
   as_tagged = "{breaking_marks(lead)}{words_of_tag(forms).join(" ")}{breaking_marks(trail)}"
-  [split(text), split(as_tagged)]
+  [splitting.untagged(text), splitting.untagged(as_tagged)]
 }
 
 // These would break a phrase if they stood outside the bracket, so they do inside it too.
@@ -180,23 +184,11 @@ fn breaking_marks(marks: Str) -> Text {
   unicode.split_where(marks, characters.keeps_phrase_together).join("")
 }
 
-// A phrase is split in the same way whichever of its words are listed, and with what punctuation.
-fn no_words() -> Vocabulary { Vocabulary(Map(), Set()) }
-
-fn split(text: Str) -> List<Token> {
-  var tokens = List<Token>()
-  tagging.add_untagged(edit tokens, text, no_words()) catch _ {
-    panic("only a listed word can be read in two ways")
-  }
-
-  tokens
-}
-
 fn words_in(tokens: [Token]) -> List<Text> {
   tokens.filter_map(token => if token is :word(text, _, _) { text } else { none })
 }
 
-fn words_of_tag(tag: Str) -> List<Text> { words_in(split(tag.replace("+", " "))) }
+fn words_of_tag(tag: Str) -> List<Text> { words_in(splitting.untagged(tag.replace("+", " "))) }
 
 // Drops capitals, spaces, invisible characters and an apostrophe's shape. Turkish pairs I with ı
 // and İ with i, so all four count as one letter.
@@ -206,7 +198,7 @@ fn plain(text: Str) -> Text {
 }
 
 fn advice(entry: Text) -> Text {
-  apart = split(entry).map(token => match token {
+  apart = splitting.untagged(entry).map(token => match token {
     :between(text) => text
     :word(text, _, _) => "[{text}]"
   })

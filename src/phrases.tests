@@ -1,6 +1,5 @@
 import random { Rng }
 import ./course { Course, Files }
-import ./input
 
 // The sentences start on line 2.
 fn course_with(entries: [Text], sentences: [Text]) -> Course {

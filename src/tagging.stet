@@ -7,7 +7,8 @@ import text_search
 import unicode
 import ./characters { has_letter, is_between, is_invisible, is_silent, straightened }
 import ./figures
-import ./input
+import ./input { BadSentence }
+import ./splitting { Marked }
 
 pub type Role =
   | between            // spaces, punctuation and invisible characters
@@ -55,10 +56,6 @@ pub fn Vocabulary.new(take meanings: Map<Text, Text>, take names: Set<Text>) -> 
   Vocabulary { meanings, names, with_apostrophes }
 }
 
-pub data BadSentence { message: Text }
-
-pub type Token = between(Text) | word(text: Text, tag: Text?, is_bracketed: Bool)
-
 // Whether a word starts a sentence, so that its capital may not be its own.
 type Place = start | unclear | inside
 
@@ -77,7 +74,7 @@ pub fn parse(tagged: Str, vocabulary: Vocabulary) -> List<Piece> {
   }
 
   var pieces = List<Piece>()
-  for token in tokens(tagged, vocabulary) {
+  for token in splitting.sentence(tagged, word => vocabulary.own_marks(word)) {
     match token {
       :between(text) => pieces.push(Piece { text, role: :between, loose: text })
       :word(text, tag, _) => {
@@ -122,83 +119,9 @@ fn place_after(earlier: [Piece]) -> Place {
   }
 }
 
-pub fn tokens(tagged: Str, vocabulary: Vocabulary) -> List<Token> {
-  var found = List<Token>(), rest = tagged, last_bracket: Str? = none
-  loop {
-    (outside, after_bracket) = rest.cut('[')
-    if outside.has(']') { fail BadSentence { message: "a ] has no [" } }
-    add_untagged(edit found, with_spaces_from(last_bracket, outside, after_bracket), vocabulary)
-    opened = after_bracket else return found
-    (inside, closed) = opened.cut(']')
-    if inside.has('[') { fail BadSentence { message: "a [ has no ]" } }
-    rest = closed else fail BadSentence { message: "a [ has no ]" }
-    (text, tag) = inside.cut('=')
-    if text.char_list().all(c => c.is_space() or is_invisible(c)) {
-      fail BadSentence { message: "[{inside}] has no word" }
-    }
-
-    add_bracketed(edit found, input.tidy(text), tag.map(forms => input.tidy(forms)))
-    last_bracket = inside
-  }
-}
-
-// Moves a space out of the bracket on either side of `outside`, if two words would otherwise have
-// none between them. `before` and `after` are the text beyond those brackets, if there are any.
-fn with_spaces_from(before: Str?, outside: Str, after: Str?) -> Text {
-  var text = copy outside
-  if after is some(next) and next.starts_with(" ") {
-    (words, trail) = unicode.split_suffix_where(outside, is_between)
-    if not trail.has(' ') and (before is not none or not words.is_empty()) { text.add(" ") }
-  }
-
-  if before is some(last) and last.ends_with(" ") {
-    (lead, words) = unicode.split_prefix_where(text, is_between)
-    if not lead.has(' ') and (after is not none or not words.is_empty()) { return " {text}" }
-  }
-
-  text
-}
-
-// "-[8]" is read as "[-8]", and ".[5]" as "[.5]".
-fn add_bracketed(edit found: List<Token>, text: Str, take tag: Text?) {
-  var before = ""
-  if found.last() is some(:between(marks)) {
-    before = marks
-    _ = found.pop()
-  }
-
-  prefix = figures.sign_and_point(last_word(found), before, text)
-  if before != prefix { found.push(:between(before.trim_suffix(prefix))) }
-  found.push(:word("{prefix}{text}", tag, true))
-}
-
-// Punctuation inside a word, as in "E-Mail" or "12,50", is part of it.
-pub fn add_untagged(edit found: List<Token>, text: Str, vocabulary: Vocabulary) {
-  var rest = text
-  while not rest.is_empty() {
-    (before, from_word) = unicode.split_prefix_where(rest, is_between)
-    (chunk, _) = unicode.split_prefix_where(from_word, c => not c.is_space())
-    (bare, trail) = unicode.split_suffix_where(chunk, is_silent)
-    prefix = figures.sign_and_point(last_word(found), before, bare)
-    (_, lead) = unicode.split_suffix_where(before.trim_suffix(prefix), is_silent)
-    (own_lead, own_trail) = vocabulary.own_marks(lead, "{prefix}{bare}", trail)
-    between = before.trim_suffix("{own_lead}{prefix}")
-    if not between.is_empty() { found.push(:between(between)) }
-    if not bare.is_empty() {
-      found.push(:word("{own_lead}{prefix}{bare}{own_trail}", none, false))
-    }
-
-    rest = from_word.trim_prefix(bare).trim_prefix(own_trail)
-  }
-}
-
-fn last_word(found: [Token]) -> Str? {
-  if found.last() is some(:word(text, _, _)) { text } else { none }
-}
-
 // Punctuation at a word's ends is only part of it if it's listed that way, as "Nr." may be.
-fn Vocabulary.own_marks(self, lead: Str, bare: Str, trail: Str) -> (Text, Text) {
-  if bare.is_empty() { return ("", "") }
+fn Vocabulary.own_marks(self, marked: Marked) -> (Text, Text) {
+  Marked { lead, bare, trail } = marked
   var own: (Text, Text) = ("", ""), readings = List<Text>()
   for start in cuts(lead) {
     for end in cuts(trail).reversed() {
