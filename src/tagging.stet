@@ -5,9 +5,9 @@
 // brackets would be read as its separate words, so phrases.stet refuses it first.
 import text_search
 import unicode
-import ./characters { has_letter, is_between, is_invisible, is_silent, straightened }
-import ./figures
+import ./characters { has_letter, straightened }
 import ./input { BadSentence }
+import ./places { Place }
 import ./splitting { Marked }
 
 pub type Role =
@@ -56,9 +56,6 @@ pub fn Vocabulary.new(take meanings: Map<Text, Text>, take names: Set<Text>) -> 
   Vocabulary { meanings, names, with_apostrophes }
 }
 
-// Whether a word starts a sentence, so that its capital may not be its own.
-type Place = start | unclear | inside
-
 pub fn parse(tagged: Str, vocabulary: Vocabulary) -> List<Piece> {
   // A hint can't slip in an unlisted word, nor a listed one that needn't be taught or explained.
   claim if succeeds {
@@ -73,12 +70,13 @@ pub fn parse(tagged: Str, vocabulary: Vocabulary) -> List<Piece> {
     }
   }
 
+  tokens = splitting.sentence(tagged, word => vocabulary.own_marks(word))
   var pieces = List<Piece>()
-  for token in splitting.sentence(tagged, word => vocabulary.own_marks(word)) {
+  for at, token in tokens {
     match token {
       :between(text) => pieces.push(Piece { text, role: :between, loose: text })
       :word(text, tag, _) => {
-        place = place_after(pieces)
+        place = places.after(tokens[..at])
         forms = if tag is some(typed) { vocabulary.forms_in(typed) } else { [] }
         role = if forms.is_empty() {
           vocabulary.role_of_untagged(text, place)
@@ -94,29 +92,6 @@ pub fn parse(tagged: Str, vocabulary: Vocabulary) -> List<Piece> {
   }
 
   pieces
-}
-
-fn place_after(earlier: [Piece]) -> Place {
-  at = earlier.find_last_where(piece => piece.role != :between) else return :start
-  (word, ending) = unicode.split_suffix_where(earlier[at].text, is_between)
-  since = earlier[at + 1..]
-
-  // To save time.
-  if ending.is_empty() and since.all(piece => piece.text == " ") { return :inside }
-
-  (_, own) = unicode.split_prefix_where(ending, characters.keeps_sentence_going)
-  marks = "{own}{join(since)}".char_list().filter(c => not is_invisible(c))
-  if marks.all(c => c.is_space() or input.is_comma(c)) { return :inside }
-  if marks.any(c => c is '!' | '?' | '¡' | '¿') { return :start }
-
-  // A word's own dot may only mark an abbreviation, and a figure's an ordinal.
-  (_, last_part) = unicode.split_suffix_where(word, c => not c.is_space())
-  is_ordinal = figures.is_number(last_part) and marks.first() == '.'
-  if marks.count(c => c == '.') == 1 and not own.has('.') and not is_ordinal {
-    :start
-  } else {
-    :unclear
-  }
 }
 
 // Punctuation at a word's ends is only part of it if it's listed that way, as "Nr." may be.
