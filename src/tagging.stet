@@ -3,8 +3,8 @@
 // A word without a tag is its own tag. So no word can slip into a workbook because the tutor forgot
 // to tag it: it's either in the word list, or the sentence is refused. A set phrase with no
 // brackets would be read as its separate words, so phrases.stet refuses it first.
-import text_search
 import unicode
+import ./capitals { lower_first }
 import ./characters { has_letter, straightened }
 import ./input { BadSentence }
 import ./places { Place }
@@ -85,7 +85,7 @@ pub fn parse(tagged: Str, vocabulary: Vocabulary) -> List<Piece> {
         }
 
         listed = tag else if role is :words([form]) { form } else { text }
-        loose = if place == :inside { text } else { without_capital(text, listed) }
+        loose = if place == :inside { text } else { capitals.without_capital(text, listed) }
         pieces.push(Piece { text, role, loose, tag: forms })
       }
     }
@@ -196,35 +196,4 @@ fn Vocabulary.role_of_forms(self, forms: [Text]) -> Role {
 
   words = forms.filter(form => @meanings.has(form))
   if words.is_empty() { :free } else { :words(words) }
-}
-
-fn lower_first(text: Str) -> Text {
-  (first, size) = text.bytes.decode_char(0) else return text
-  "{unicode.lower_char(first)}{text[size..]}"
-}
-
-fn without_capital(text: Str, tag: Str) -> Text {
-  form = form_of_first_word(text, tag)
-  (initial, _) = form.bytes.decode_char(0) else return text
-  is_acronym = has_second_capital(text) and not has_second_capital(form)
-  if is_acronym or not unicode.is_lower(initial) { return text }
-
-  // The dictionary form knows its own small letter, which for the Turkish I isn't i.
-  after_initial = text.strip_prefix("{unicode.upper_char(initial)}") else return lower_first(text)
-  "{initial}{after_initial}"
-}
-
-// A phrase starts as its tag does. A single word goes by the tag's word that's most like it, since
-// "Maschinen" may be tagged "die Maschine".
-fn form_of_first_word(text: Str, tag: Str) -> Text {
-  if text.has(' ') { return tag }
-  plain = text_search.fold(straightened(text))
-  unicode
-      .split_where(tag, c => c is ' ' | '+')
-      .min_by(form => -plain.common_prefix(text_search.fold(straightened(form))).size)
-    else panic("a tag that was accepted has a word")
-}
-
-fn has_second_capital(text: Str) -> Bool {
-  text.char_list().get(1) is some(c) and unicode.is_upper(c)
 }
