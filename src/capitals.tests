@@ -1,19 +1,13 @@
-import ./input
-import ./tagging { Vocabulary, parse, vocabulary }
+import ./tagging { german, parse, vocabulary_of }
 
 test "a loose word keeps only a capital of its own" {
-  pieces = parse("[Läuft=laufen] Anna? Maschine! [Işık=ışık]. [Die=der]", vocabulary())
+  pieces = parse("[Läuft=laufen] Anna? Maschine! [Işık=ışık]. [Die=der]", german())
   expect pieces.filter(piece => piece.role != :between).map(piece => piece.loose)
     == ["läuft", "Anna", "Maschine", "ışık", "die"]
 }
 
 fn loose_word(tagged: Str, words: Str) -> Text {
-  listed = Vocabulary(
-    Map.of(input.split_list(words), word => (word, "a meaning")),
-    Set.of(input.split_list("Anna, Italie")),
-  )
-
-  parse(tagged, listed)[0].loose
+  parse(tagged, vocabulary_of(words, names: "Anna, Italie"))[0].loose
 }
 
 test "a name or a noun keeps its capital, whatever else is in its tag" {

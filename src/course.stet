@@ -4,7 +4,8 @@ import ./input { BadSentence, Problem, Row }
 import ./outline { Outline, Topic }
 import ./phrases { Phrases }
 import ./sentence { Sentence }
-import ./tagging { Vocabulary }
+import ./tagging
+import ./vocabulary { Vocabulary }
 
 pub data Files { outline: Text, words: Text, sentences: Text }
 

@@ -1,8 +1,8 @@
 import ./input { BadSentence }
-import ./tagging { Vocabulary, parse, tags, vocabulary }
+import ./tagging { german, parse, tags, vocabulary_of }
 
 fn loose_words(tagged: Str) -> List<Text> {
-  parse(tagged, vocabulary()).filter(piece => piece.role != :between).map(piece => piece.loose)
+  parse(tagged, german()).filter(piece => piece.role != :between).map(piece => piece.loose)
 }
 
 test "a figure keeps its minus sign, and is read as if it were bracketed with it" {
@@ -12,8 +12,7 @@ test "a figure keeps its minus sign, and is read as if it were bracketed with it
       for after in ["", ".", ") zu", "[是]"] {
         sentence = "{before}{sign}{figure}{after}"
         expect loose_words(sentence).has("{sign}{figure}")
-        expect parse(sentence, vocabulary())
-          == parse("{before}[{sign}{figure}]{after}", vocabulary())
+        expect parse(sentence, german()) == parse("{before}[{sign}{figure}]{after}", german())
       }
     }
   }
@@ -27,8 +26,8 @@ test "a figure keeps its decimal point, wherever its brackets start" {
       expect loose_words(sentence).has(figure)
       for (at, _) in unicode.char_indices(figure) {
         if figure[..at].char_list().any(unicode.is_digit) { break }
-        expect parse("{before}{figure[..at]}[{figure[at..]}]{after}", vocabulary())
-          == parse(sentence, vocabulary())
+        expect parse("{before}{figure[..at]}[{figure[at..]}]{after}", german())
+          == parse(sentence, german())
       }
     }
   }
@@ -59,8 +58,7 @@ test loose_words {
 }
 
 test "a figure with a sign or a point is another word than the one without" {
-  listed = Vocabulary(Map.of(input.split_list("-1, 8, 5°C"), word => (word, "a meaning")), Set())
-
+  listed = vocabulary_of("-1, 8, 5°C")
   expect parse("-1 -8 .8 8", listed).flat_map(piece => piece.words()) == ["-1", "8"]
   expect parse("-5°C", listed) fails BadSentence {
     message: "\"-5°C\" isn't in the word list or among the names",

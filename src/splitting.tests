@@ -1,4 +1,4 @@
-import ./tagging { join, parse, tags, vocabulary }
+import ./tagging { german, join, parse, tags }
 
 test "brackets have to pair up" {
   expect tags(each("[der", "[der [zu]")) == "a [ has no ]"
@@ -14,11 +14,11 @@ table Fragment | tagged: Str | printed: Str {
 }
 
 test "the pieces spell the sentence without its tags" (fragments: List<Fragment>) {
-  pieces = parse(fragments.map(fragment => fragment.tagged).join(""), vocabulary())
+  pieces = parse(fragments.map(fragment => fragment.tagged).join(""), german())
   expect join(pieces) == fragments.map(fragment => fragment.printed).join("")
 }
 
-fn printed(tagged: Str) -> Text { join(parse(tagged, vocabulary())) }
+fn printed(tagged: Str) -> Text { join(parse(tagged, german())) }
 
 test printed {
   "[die=der ]Maschine"     => "die Maschine"
@@ -79,7 +79,7 @@ test "two words have a space between them just if one was typed there" (drawn: L
 test "a space that's moved out of a bracket is read as if it had been typed there" {
   before = each("zu", "[zu]", "8", "[8]", "Nr.", "zu.", "zu-")
   after = each("zu", "[zu]", "-8", "-[8]", "[Morgen=morgen]")
-  expect parse("{before}[ 8 ]{after}", vocabulary()) == parse("{before} [8] {after}", vocabulary())
+  expect parse("{before}[ 8 ]{after}", german()) == parse("{before} [8] {after}", german())
 }
 
 // Direction marks, joiners, a soft hyphen, a variation selector, a stray control and so on.

@@ -1,14 +1,22 @@
-pub fn vocabulary() -> Vocabulary {
-  words = input.split_list(
-    "der, Maschine, laufen, zu, sie, Sie, morgen, guten Tag, E-Mail, Koch, 我, 是, ışık, "
-      + "Nr., Art., Art"
-  )
-  Vocabulary(Map.of(words, word => (word, "a meaning")), Set.of(input.split_list("Anna, Koch")))
+import ./characters { has_letter }
+import ./input
+
+// These helpers also serve the tests of the modules that `parse` calls.
+
+pub fn vocabulary_of(words: Str, names: Str = "") -> Vocabulary {
+  meanings: Map<Text, Text> = Map.of(input.split_list(words), word => (word, "a meaning"))
+  Vocabulary(meanings, Set.of(input.split_list(names)))
+}
+
+pub fn german() -> Vocabulary {
+  words = "der, Maschine, laufen, zu, sie, Sie, morgen, guten Tag, E-Mail, Koch, 我, 是, ışık, "
+    + "Nr., Art., Art"
+  vocabulary_of(words, names: "Anna, Koch")
 }
 
 // Shows each piece that isn't punctuation as text=tag, or else why the sentence was refused.
 pub fn tags(tagged: Str) -> Text {
-  pieces = parse(tagged, vocabulary()) catch bad { return bad.message }
+  pieces = parse(tagged, german()) catch bad { return bad.message }
   shown = pieces.filter_map(piece => match piece.role {
     :between => none
     :free => some("{piece.text}=")
@@ -30,7 +38,7 @@ test tags {
 }
 
 fn words_after_equals(tagged: Str) -> List<Text> {
-  parse(tagged, vocabulary()).flat_map(piece => piece.tag)
+  parse(tagged, german()).flat_map(piece => piece.tag)
 }
 
 test words_after_equals {
@@ -41,58 +49,7 @@ test words_after_equals {
   "[Annas=Anna+der]"                   => ["Anna", "der"]
 }
 
-test "a word that can't be identified is refused" {
-  expect tags("der Motor") == "\"Motor\" isn't in the word list or among the names"
-  expect tags("der Morgen") == "\"Morgen\" isn't in the word list or among the names"
-  expect tags("[Motor=]") == "\"\" isn't in the word list or among the names"
-  for word in ["GmbH", "EDV", "B2B", "U-Bahn", "你", "мотор"] {
-    expect tags("der {word}") == "\"{word}\" isn't in the word list or among the names"
-  }
-
-  expect tags("[zur=zu+die]") == "\"die\" isn't in the word list or among the names"
-  expect tags("Sie laufen") == "\"Sie\" needs a tag: [Sie=Sie] or [Sie=sie]"
-}
-
-test "an abbreviation needs no tag, and isn't taken for the word without its full stop" {
-  expect tags("Nr. 5") == "Nr.=Nr. 5="
-  expect tags("der Art. 5") == "\"Art.\" needs a tag: [Art.] or [Art]."
-}
-
 test "any text is split or refused, with no letter left untagged" (text: Text) {
-  pieces = parse(text, vocabulary()) catch _ { return }
+  pieces = parse(text, german()) catch _ { return }
   expect pieces.all(piece => piece.role != :between or not has_letter(piece.text))
-}
-
-table Marks  | text: Str {
-  nothing    | ""
-  full_stop  | "."
-  apostrophe | "’"
-  hyphen     | "-"
-  several    | "?!"
-}
-
-test "a listed word is read as itself, whatever punctuation it has, or is next to" (
-  own: (Marks, Marks),
-  around: (Marks, Marks),
-) {
-  letters = each("po", "z.B")
-  word = "{own.0.text}{letters}{own.1.text}"
-  sentence = "1 {around.0.text}{word}{around.1.text} 2"
-  listed = Vocabulary(Map.of_pairs([(word, "a meaning")]), Set())
-  pieces = parse(sentence, listed)
-  expect pieces.flat_map(piece => piece.words()) == [word] and join(pieces) == sentence
-
-  // Where it could be either of two words, only the tutor can say which.
-  if word != letters {
-    both = Vocabulary(Map.of_pairs([(word, "a meaning"), (letters, "another meaning")]), Set())
-    expect parse(sentence, both) fails BadSentence { .. }
-  }
-}
-
-test "a word that's listed with and without its capital needs a tag, in any script" {
-  (capital, small) = each(("Weg", "weg"), ("Мир", "мир"), ("İl", "il"), ("Irak", "ırak"))
-  listed = Vocabulary(Map.of_pairs([(small, "a meaning")]), Set.of([capital]))
-  expect parse("{each("", "1? ", "1: ")}{capital}", listed) fails BadSentence {
-    message: "\"{capital}\" needs a tag: [{capital}={capital}] or [{capital}={small}]",
-  }
 }
