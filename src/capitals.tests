@@ -1,18 +1,17 @@
-import ./tagging { german, parse, vocabulary_of }
+import ./tagging { parse, tiles, vocabulary_of }
 
-test "a loose word keeps only a capital of its own" {
-  pieces = parse("[Läuft=laufen] Anna? Maschine! [Işık=ışık]. [Die=der]", german())
-  expect pieces.filter(piece => piece.role != :between).map(piece => piece.loose)
+test "a tile keeps only a capital of its own" {
+  expect tiles("[Läuft=laufen] Anna? Maschine! [Işık=ışık]. [Die=der]")
     == ["läuft", "Anna", "Maschine", "ışık", "die"]
 }
 
-fn loose_word(tagged: Str, words: Str) -> Text {
-  parse(tagged, vocabulary_of(words, names: "Anna, Italie"))[0].loose
+fn first_tile(tagged: Str, words: Str) -> Text {
+  parse(tagged, vocabulary_of(words, names: "Anna, Italie"))[0].tile
 }
 
 test "a name or a noun keeps its capital, whatever else is in its tag" {
-  expect loose_word("[Anna's=Anna+be]", "be") == "Anna's"
-  expect loose_word("[Maschinen=die Maschine]", "die Maschine") == "Maschinen"
+  expect first_tile("[Anna's=Anna+be]", "be") == "Anna's"
+  expect first_tile("[Maschinen=die Maschine]", "die Maschine") == "Maschinen"
 }
 
 // Words as they're spelled in the middle of a sentence, and their dictionary forms.
@@ -36,5 +35,5 @@ test "a word is spelled as inside a sentence, whatever small words its tag also 
   tag = each("", "das ", "to ", "zu+") + form.listed + each("", " (money)", " auf", "+be")
   words = tag.split('+').filter(word => word != "Anna" and word != "Italie").join(",")
   (first, rest) = (form.inside.char_list()[0], unicode.graphemes(form.inside).list()[1..].join(""))
-  expect loose_word("[{unicode.upper_char(first)}{rest}={tag}]", words) == form.inside
+  expect first_tile("[{unicode.upper_char(first)}{rest}={tag}]", words) == form.inside
 }

@@ -143,7 +143,7 @@ test "the shape of an apostrophe changes nothing but how it's printed" (seed: u3
     expect kept.text() == printed.join("")
     for piece in kept.pieces {
       expect piece.words().all(word => listed.has(word))
-      expect piece.tag.all(form => listed.has(form) or names.has(form))
+      expect piece.tag_forms.all(form => listed.has(form) or names.has(form))
     }
   }
 }

@@ -1,9 +1,5 @@
 import ./input { BadSentence }
-import ./tagging { german, parse, tags, vocabulary_of }
-
-fn loose_words(tagged: Str) -> List<Text> {
-  parse(tagged, german()).filter(piece => piece.role != :between).map(piece => piece.loose)
-}
+import ./tagging { german, parse, tags, tiles, vocabulary_of }
 
 test "a figure keeps its minus sign, and is read as if it were bracketed with it" {
   sign = each("-", "–", "\u{2010}", "\u{2011}", "﹣", "－", "−", "-\u{2060}")
@@ -11,7 +7,7 @@ test "a figure keeps its minus sign, and is read as if it were bracketed with it
     for before in ["", "zu ", "zu (", "zu – ", "zu -", "zu \u{200e}", "[是]", "Nr. ", "3 "] {
       for after in ["", ".", ") zu", "[是]"] {
         sentence = "{before}{sign}{figure}{after}"
-        expect loose_words(sentence).has("{sign}{figure}")
+        expect tiles(sentence).has("{sign}{figure}")
         expect parse(sentence, german()) == parse("{before}[{sign}{figure}]{after}", german())
       }
     }
@@ -23,7 +19,7 @@ test "a figure keeps its decimal point, wherever its brackets start" {
   for before in ["", "zu ", "zu (", "zu – ", "zu. ", "zu ... ", "[zu],", "[zu ]", "Nr. ", "3 "] {
     for after in ["", ".", ") zu", " Sie", "[是]"] {
       sentence = "{before}{figure}{after}"
-      expect loose_words(sentence).has(figure)
+      expect tiles(sentence).has(figure)
       for (at, _) in unicode.char_indices(figure) {
         if figure[..at].char_list().any(unicode.is_digit) { break }
         expect parse("{before}{figure[..at]}[{figure[at..]}]{after}", german())
@@ -35,11 +31,11 @@ test "a figure keeps its decimal point, wherever its brackets start" {
 
 test "a figure's sign may stand outside its brackets" {
   sign = each("-", "–")
-  expect loose_words("zu {sign}[8].") == ["zu", "{sign}8"]
+  expect tiles("zu {sign}[8].") == ["zu", "{sign}8"]
   expect tags("zu ({sign}[8=der])") == "zu=zu {sign}8=der"
 }
 
-test loose_words {
+test tiles {
   "zu - 8"          => ["zu", "8"]
   "– 8 zu"          => ["8", "zu"]
   "zu —8"           => ["zu", "8"]

@@ -12,7 +12,7 @@ pub data Card { sentence: Sentence, glosses: List<Gloss>, has_gap_hints: Bool }
 
 // The dictionary forms to show beside a gap at this piece, if any.
 pub fn Card.hint_at(self, at: Size) -> List<Text> {
-  if @has_gap_hints { @sentence.pieces[at].tag } else { [] }
+  if @has_gap_hints { @sentence.pieces[at].tag_forms } else { [] }
 }
 
 pub spec fn Card.explains(self, word: Text, course: Course) -> Bool {
@@ -53,7 +53,7 @@ pub type Question { pub readonly card: Card, pub readonly task: Task }
     any at, piece in @card.sentence.pieces {
       before.bytes == text_of(@card.sentence.pieces[..at])
         and answer == piece.text
-        and if @card.has_gap_hints { hint == piece.tag } else { hint.is_empty() }
+        and if @card.has_gap_hints { hint == piece.tag_forms } else { hint.is_empty() }
     }
   }
   // An ordering has just the sentence's words, and they can't be copied out as they stand.
@@ -63,7 +63,7 @@ pub type Question { pub readonly card: Card, pub readonly task: Task }
   }
 
 spec fn words_of(sentence: Sentence) -> [Text] {
-  sentence.pieces.filter(piece => piece.role is :free | :words(_)).map(piece => piece.loose)
+  sentence.pieces.filter(piece => piece.role is :free | :words(_)).map(piece => piece.tile)
 }
 
 spec fn letters_of(words: [Text]) -> [u8] {
@@ -100,7 +100,7 @@ pub fn hint_text(hint: [Text]) -> Text {
 
 // Punctuation and a starting capital would show where a word goes.
 pub fn tiles_of(sentence: Sentence) -> List<Text> {
-  sentence.pieces.filter(piece => piece.role != :between).map(piece => piece.loose)
+  sentence.pieces.filter(piece => piece.role != :between).map(piece => piece.tile)
 }
 
 // With two words, the only wrong order would give the right one away.

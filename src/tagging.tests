@@ -26,6 +26,10 @@ pub fn tags(tagged: Str) -> Text {
   shown.join(" ")
 }
 
+pub fn tiles(tagged: Str) -> List<Text> {
+  parse(tagged, german()).filter(piece => piece.role != :between).map(piece => piece.tile)
+}
+
 test tags {
   "[Die=der] Maschine [läuft=laufen]." => "Die=der Maschine=Maschine läuft=laufen"
   "„[Guten Tag], Anna!“"               => "Guten Tag=guten Tag Anna="
@@ -37,11 +41,11 @@ test tags {
   "[Sie=sie] laufen, Sie laufen"       => "Sie=sie laufen=laufen Sie=Sie laufen=laufen"
 }
 
-fn words_after_equals(tagged: Str) -> List<Text> {
-  parse(tagged, german()).flat_map(piece => piece.tag)
+fn tag_forms(tagged: Str) -> List<Text> {
+  parse(tagged, german()).flat_map(piece => piece.tag_forms)
 }
 
-test words_after_equals {
+test tag_forms {
   "[Die=der] Maschine [läuft=laufen]." => ["der", "laufen"]
   "[Guten Tag], [Anna]! Morgen?"       => []
   "[Tag= guten  Tag ]"                 => ["guten Tag"]
