@@ -1,9 +1,8 @@
 // workbooks COURSE OUT
 //
-// Reads the tutor's files, and writes each group's workbook and key, and the requests. Only this
-// module touches the disk.
+// Reads the tutor's files, and writes each group's workbook and key, and the requests. The
+// output folder is left to saving.stet, and no other module touches the disk.
 import cli
-import file_details
 import io
 import system
 import ./changes
@@ -13,7 +12,7 @@ import ./input { Problem }
 import ./outline { Outline }
 import ./pages
 import ./record
-import ./requests
+import ./saving
 import ./syllabus { Syllabus }
 import ./workbook { Workbook }
 
@@ -48,70 +47,6 @@ fn print_problems(severity: Str, problems: [Problem]) {
   }
 }
 
-// A file that may be missing for part of a run, and after one that's cut short. Its permissions are
-// then those of its stand-in.
-data Output { path: Path, stand_in: Path, draft: Path }
-
-// One draft serves all the files, since the folder is locked.
-fn Output.new(folder: Path, name: Str, stand_in: Str) -> Output {
-  Output {
-    path: "{folder}/{name}",
-    stand_in: "{folder}/{stand_in}",
-    draft: "{folder}/.workbooks-draft",
-  }
-}
-
-// Writes `target` whole or not at all, and with this file's permissions from its first byte.
-fn Output.save_as(self, target: Path, contents: [u8]) {
-  io.remove(@draft, durable: false)
-  io.stage(if io.exists(@path) { @path } else { @stand_in }, contents, at: @draft)
-  io.rename(@draft, target)
-}
-
-fn Output.save(self, contents: [u8]) {
-  @save_as(@path, contents)
-  io.remove(@stand_in)
-}
-
-// Removes the file, and leaves an empty stand-in. There's no telling who could read through a link,
-// so the file that replaces one is private.
-fn Output.withdraw(self) {
-  if is_link(@path) {
-    io.save_private(@stand_in, [])
-  } else if io.exists(@path) {
-    @save_as(@stand_in, [])
-  }
-
-  io.remove(@path)
-}
-
-fn is_link(file: Path) -> Bool { file_details.metadata(file, follow: false)?.kind == :link }
-
-// The record's stand-in is the new record, while that's pending.
-data GroupFiles { workbook: Path, key: Output, record: Output }
-
-fn GroupFiles.new(folder: Path, group: Str) -> GroupFiles {
-  GroupFiles {
-    workbook: "{folder}/{group}-workbook.html",
-    key: Output(folder, "{group}-key.html", "{group}-key.mode"),
-    record: Output(folder, "{group}-lessons.dat", "{group}-lessons.new"),
-  }
-}
-
-// A rename would put a file in a link's place, where more people might read it.
-fn GroupFiles.refuse_links(self) {
-  for file in [@workbook, @key.path, @key.stand_in, @record.path, @record.stand_in] {
-    if is_link(file) {
-      Log.line("workbooks: {file} is a link, which can't be replaced")
-      fail io.error(file, :denied)
-    }
-  }
-}
-
-fn read_if_there(file: Path) -> List<u8>? {
-  some(io.read(file)) catch io.Error { reason: :missing, .. } { none }
-}
-
 // Has a line for each group whose lessons can't be kept.
 data CantKeep { reasons: List<Text> }
 
@@ -122,30 +57,21 @@ fn cant_keep(outline: Outline, group: Str, reason: Str) -> Text {
 // A run that needs an earlier build doesn't make the folder, since it would then have to fail.
 fn lock_folder(outline: Outline, folder: Path) -> io.Lock {
   keeping = outline.groups.filter(group => outline.handed_out_to(group) > 0)
-  if keeping.is_empty() { io.make_folders(folder) }
-  io.lock("{folder}/") catch e {
+  saving.lock(folder, may_create: keeping.is_empty()) catch e {
     if keeping.is_empty() { fail e }
     fail CantKeep { reasons: keeping.map(group => cant_keep(outline, group, "{e}")) }
   }
 }
 
-fn read_first_lessons(files: GroupFiles, count: Size) -> List<Handout> {
-  if count == 0 { return [] }
-  found = record.Found {
-    record: read_if_there(files.record.path),
-    pending: read_if_there(files.record.stand_in),
-    workbook: read_if_there(files.workbook),
-    key: read_if_there(files.key.path),
-  }
-
-  record.first_lessons(found, count)
+fn read_first_lessons(folder: Path, group: Str, count: Size) -> List<Handout> {
+  if count == 0 { [] } else { record.first_lessons(saving.read_back(folder, group), count) }
 }
 
 // Returns each group's kept lessons, in the order of the groups.
 fn read_kept(outline: Outline, folder: Path) -> List<List<Handout>> {
   var kept = List<List<Handout>>(), reasons = List<Text>()
   for group in outline.groups {
-    kept.push(read_first_lessons(GroupFiles(folder, group), outline.handed_out_to(group))) catch e {
+    kept.push(read_first_lessons(folder, group, outline.handed_out_to(group))) catch e {
       reason: Text = match e {
         record.Trouble(trouble) => trouble.message
         io.Error(unreadable) => "{unreadable}"
@@ -169,41 +95,6 @@ fn check_kept(course: Course, kept: [List<Handout>]) {
 
   if not errors.is_empty() { fail Mistakes { errors } }
   print_problems("warning", warnings)
-}
-
-// The old requests go first, so that a run that's cut short can't leave them beside a workbook that
-// they don't describe.
-fn save(course: Course, books: [Workbook], lessons: [List<Handout>], folder: Path) {
-  files = books.map(book => GroupFiles(folder, book.group))
-  for of_group in files { of_group.refuse_links() }
-
-  wanted = Output(folder, "requests.csv", "requests.mode")
-  wanted.withdraw()
-  for at, book in books { save_group(course, book, lessons[at], files[at]) }
-  wanted.save(requests.render(course, books))
-}
-
-// Wherever this is cut short, the workbook has its record and the kept lessons have their answers,
-// and no key is beside another edition's workbook.
-fn save_group(course: Course, book: Workbook, lessons: [Handout], files: GroupFiles) {
-  // This isn't a rename, since the record may have been made private after that run.
-  pending = files.record.stand_in
-  if read_if_there(pending) is some(left)
-      and record.is_in_force(left, read_if_there(files.workbook)) {
-    files.record.save(left)
-  }
-
-  bound = pages.bind(course, book.group, lessons)
-  files.record.save_as(pending, record.encode(lessons))
-  if book.kept.is_empty() {
-    files.key.withdraw()
-  } else {
-    files.key.save(pages.stopgap_key(course, book.group, book.kept))
-  }
-
-  io.save(files.workbook, bound.workbook)
-  files.key.save(bound.key)
-  io.rename(pending, files.record.path)
 }
 
 fn summary(book: Workbook, lessons: [Handout]) -> Text {
@@ -235,7 +126,7 @@ fn rebuild(course: Course, folder: Path) -> List<Text> {
   check_kept(course, kept)
   books = List.filled_by(groups.size, at => workbook.plan(course, groups[at], kept[at]))
   lessons = books.map(book => pages.lay_out(course, book))
-  save(course, books, lessons, folder)
+  saving.save(course, books, lessons, folder)
   List.filled_by(books.size, at => summary(books[at], lessons[at]))
 }
 

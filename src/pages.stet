@@ -69,7 +69,7 @@ pub fn bind(course: Course, group: Str, lessons: [Handout]) -> Pages {
   }
 }
 
-// Stands in for the key while the workbook is replaced. Kept lessons are the same in both editions.
+// Serves as the key while the workbook is replaced. Kept lessons are the same in both editions.
 pub fn stopgap_key(course: Course, group: Str, kept: [Handout]) -> Text {
   answers = joined(kept.map(lesson => lesson.key))
   subtitle = "Key for {group}, with only the lessons that have been handed out"
