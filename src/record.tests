@@ -88,3 +88,24 @@ test "a stopgap key needn't have every lesson, but those that it has mustn't be 
   expect first_lessons(Found { ..files, key: edited(files.key, "One") }, 2) fails :edited_key
   expect first_lessons(Found { ..files, key: edited(files.key, "stopgap") }, 2) fails :edited_key
 }
+
+// An earlier version of the program saved these, and tutors have folders like them. If a test of
+// them fails, mend the program and don't save them again.
+const old_record: [u8] = embed "earlier_output/buyers-lessons.dat"
+const old_workbook: [u8] = embed "earlier_output/buyers-workbook.html"
+const old_key: [u8] = embed "earlier_output/buyers-key.html"
+const old_stopgap: [u8] = embed "earlier_output/stopgap-key.html"
+
+test "the lessons that an earlier version saved can still be kept" {
+  key = each(old_key, old_stopgap)
+  found = Found { record: old_record, pending: none, workbook: old_workbook, key }
+  lessons = first_lessons(found, 2)
+  expect lessons.map(lesson => lesson.questions.map(asked => asked.text))
+    == [["Anna kommt."], ["Anna kommt."]]
+  expect lessons.map(lesson => lesson.needs.map(need => (need.topic, need.purpose.label))) == [
+    [(:word("kommen"), "practice"), (:grammar("present"), "practice")],
+    [(:word("warten"), "practice"), (:word("kommen"), "review"), (:grammar("present"), "review")],
+  ]
+
+  expect is_in_force(old_record, old_workbook) and encode(lessons) == old_record
+}
