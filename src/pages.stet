@@ -1,4 +1,5 @@
-// Lays out a workbook and its key as HTML, for reading or printing.
+// Lays out a workbook and its key as HTML, for reading or printing. What a later run has to read
+// back from them is in page_format.stet.
 import codec
 import markup
 import sha256
@@ -7,6 +8,7 @@ import ./direction { Direction }
 import ./exercise { Exercise, questions_on }
 import ./handout { Handout }
 import ./outline { Topic }
+import ./page_format
 import ./question { Question }
 import ./selection { Need }
 import ./workbook { Chapter, Workbook }
@@ -64,8 +66,8 @@ pub fn bind(course: Course, group: Str, lessons: [Handout]) -> Pages {
   answers = joined(lessons.map(lesson => lesson.key))
   subtitle = "for {group}, edition {code_of(Html.join([sheets, answers]).text())}"
   Pages {
-    workbook: document(course, "Workbook {subtitle}", "<main class='workbook'>\n{sheets}</main>"),
-    key: document(course, "Key {subtitle}", "<main>{key_note}\n{answers}</main>"),
+    workbook: document(course, "Workbook {subtitle}", page_format.workbook(sheets)),
+    key: document(course, "Key {subtitle}", page_format.key(key_note, answers)),
   }
 }
 
@@ -73,10 +75,8 @@ pub fn bind(course: Course, group: Str, lessons: [Handout]) -> Pages {
 pub fn stopgap_key(course: Course, group: Str, kept: [Handout]) -> Text {
   answers = joined(kept.map(lesson => lesson.key))
   subtitle = "Key for {group}, with only the lessons that have been handed out"
-  document(course, subtitle, "<main class='stopgap'>{key_note}\n{answers}</main>")
+  document(course, subtitle, page_format.stopgap(key_note, answers))
 }
-
-pub fn is_stopgap(key: [u8]) -> Bool { key.contains("<main class='stopgap'>") }
 
 // A handout's HTML was escaped when it was laid out. A kept one comes from the output folder, and
 // whoever could plant markup there could edit the pages themselves.
@@ -85,15 +85,7 @@ fn joined(lessons: [Text]) -> Html { markup.any_html(lessons.join("")) }
 fn code_of(html: Str) -> Text { codec.hex(sha256.sha256(html)).first_bytes(6) }
 
 fn lesson_html(heading: Html, code: Str, body: Html) -> Html {
-  "<section class='lesson'>{heading}<p class='code'>Lesson code {code}</p>\n{body}</section>\n"
-}
-
-const lesson_start = "<section class='lesson'>"
-
-// Takes a workbook or a key apart again. The tutor's text is escaped, so it can't pass for a tag.
-pub fn lessons_in(page: [u8]) -> List<Text> {
-  html = page.utf8_lossy()
-  html.cut_text("</main>").0.split_text(lesson_start).map(rest => lesson_start + rest)[1..]
+  page_format.lesson("{heading}<p class='code'>Lesson code {code}</p>\n{body}")
 }
 
 fn document(course: Course, subtitle: Str, body: Html) -> Text {

@@ -5,7 +5,7 @@
 import bytes { Bytes }
 import sha256
 import ./handout { Handout }
-import ./pages
+import ./page_format
 
 data Record { lessons: List<Handout> }
 Record is Bytes { is_saved = true }
@@ -27,7 +27,7 @@ fn decode(saved: [u8]) -> List<Handout>? {
 // Whether the run that left this record got as far as saving its workbook.
 pub fn is_in_force(pending: [u8], workbook: [u8]?) -> Bool {
   (some(lessons), some(page)) = (decode(pending), workbook) else return false
-  pages.lessons_in(page) == lessons.map(lesson => lesson.page)
+  page_format.lessons_in(page) == lessons.map(lesson => lesson.page)
 }
 
 // A group's files in the output folder. One that isn't there is none.
@@ -45,11 +45,11 @@ pub table Trouble | message: Str {
 pub fn first_lessons(found: Found, count: Size) -> List<Handout> {
   claim if succeeds { result.size == count }
   claim if succeeds and found.workbook is some(workbook) {
-    pages.lessons_in(workbook).first_items(count) == result.map(lesson => lesson.page)
+    page_format.lessons_in(workbook).first_items(count) == result.map(lesson => lesson.page)
   }
 
-  claim if succeeds and found.key is some(key) and not pages.is_stopgap(key) {
-    pages.lessons_in(key).first_items(count) == result.map(lesson => lesson.key)
+  claim if succeeds and found.key is some(key) and not page_format.is_stopgap(key) {
+    page_format.lessons_in(key).first_items(count) == result.map(lesson => lesson.key)
   }
 
   is_pending_in_force = found.pending is some(pending) and is_in_force(pending, found.workbook)
@@ -70,7 +70,7 @@ pub fn first_lessons(found: Found, count: Size) -> List<Handout> {
 
   if found.key is some(key) {
     // More lessons may have been handed out since a run left its stopgap.
-    shown = if pages.is_stopgap(key) { pages.lessons_in(key).size } else { count }
+    shown = if page_format.is_stopgap(key) { page_format.lessons_in(key).size } else { count }
     if not starts_with(key, lessons.first_items(shown).map(lesson => lesson.key)) {
       fail Trouble.edited_key
     }
@@ -80,5 +80,5 @@ pub fn first_lessons(found: Found, count: Size) -> List<Handout> {
 }
 
 fn starts_with(page: [u8], lessons: [Text]) -> Bool {
-  pages.lessons_in(page).first_items(lessons.size) == lessons
+  page_format.lessons_in(page).first_items(lessons.size) == lessons
 }

@@ -1,3 +1,4 @@
+import ./pages
 import ./samples
 import ./workbook
 
