@@ -1,13 +1,13 @@
 // Compares a group's kept lessons with the course as it is now.
 import ./bank { Bank }
-import ./handout { Handout }
+import ./built_lesson { BuiltLesson }
 import ./input { Problem }
 import ./outline { Topic }
 import ./syllabus { Syllabus }
 
 // Has an error for each kept lesson that the outline now has teach other topics. Later lessons go
 // by the outline, so they could otherwise use what the group was never taught.
-pub fn in_topics(kept: [Handout], syllabus: Syllabus, group: Str) -> List<Problem> {
+pub fn in_topics(kept: [BuiltLesson], syllabus: Syllabus, group: Str) -> List<Problem> {
   claim result.is_empty() == every at, lesson in kept { teaches_the_same(lesson, syllabus, at) }
 
   var errors = List<Problem>()
@@ -21,14 +21,14 @@ pub fn in_topics(kept: [Handout], syllabus: Syllabus, group: Str) -> List<Proble
   errors
 }
 
-spec fn teaches_the_same(lesson: Handout, syllabus: Syllabus, at: Size) -> Bool {
+spec fn teaches_the_same(lesson: BuiltLesson, syllabus: Syllabus, at: Size) -> Bool {
   every topic: Topic {
     lesson.needs.any(need => need.topic == topic and need.purpose == :practice)
       == (syllabus.first_lesson.get(topic) == at)
   }
 }
 
-fn difference(lesson: Handout, syllabus: Syllabus, at: Size) -> Text? {
+fn difference(lesson: BuiltLesson, syllabus: Syllabus, at: Size) -> Text? {
   claim (result is none) == teaches_the_same(lesson, syllabus, at)
 
   before = lesson.needs.filter(need => need.purpose == :practice).map(need => need.topic)
@@ -53,7 +53,7 @@ fn listed(topics: [Topic]) -> Text {
 }
 
 // Has a warning for each sentence of a kept lesson that the bank no longer has as it was.
-pub fn in_sentences(kept: [Handout], bank: Bank, group: Str) -> List<Problem> {
+pub fn in_sentences(kept: [BuiltLesson], bank: Bank, group: Str) -> List<Problem> {
   if kept.is_empty() { return [] }  // This only saves time.
   translations = Map.of(bank.sentences, sentence => (sentence.text(), sentence.translation))
   var warnings = List<Problem>()

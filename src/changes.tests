@@ -9,7 +9,7 @@ fn outline_of(first: Str, second: Str, third: Str) -> Text {
 }
 
 // Both lessons have "Hier, dort?", and the second has "Preis!" too.
-fn two_kept() -> List<Handout> {
+fn two_kept() -> List<BuiltLesson> {
   course = samples.course_of(outline_of(first_lesson, "words for buyers: Preis", ""), [
     "Hier, dort?|Here, there?|",
     "[Preis]!|Price!|",

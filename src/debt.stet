@@ -1,5 +1,5 @@
 // What a group is owed, because its kept lessons lacked it.
-import ./handout { Handout }
+import ./built_lesson { BuiltLesson }
 import ./outline { Topic }
 import ./selection { Need }
 
@@ -8,7 +8,7 @@ pub type Debts = Map<Topic, Int>
 
 // Each lesson needs the larger of what's owed and what it needed when it was built, and what it
 // doesn't have is owed on.
-pub spec fn owed(topic: Topic, kept: [Handout]) -> Int {
+pub spec fn owed(topic: Topic, kept: [BuiltLesson]) -> Int {
   claim result >= 0
 
   last = kept.last() else return 0
@@ -16,12 +16,12 @@ pub spec fn owed(topic: Topic, kept: [Handout]) -> Int {
   max(needed - asked_on(topic, last), 0)
 }
 
-spec fn asked_on(topic: Topic, lesson: Handout) -> Int {
+spec fn asked_on(topic: Topic, lesson: BuiltLesson) -> Int {
   lesson.questions.count(question => question.topics.has(topic))
 }
 
 // However it's passed on, all that a lesson needed is in it, is in a later one, or is still owed.
-pub proof fn nothing_is_written_off(kept: [Handout], at: Size, need: Need) {
+pub proof fn nothing_is_written_off(kept: [BuiltLesson], at: Size, need: Need) {
   require at < kept.size and kept[at].needs.has(need)
   claim need.sentences
     <= kept[at..].sum(lesson => asked_on(need.topic, lesson)) + owed(need.topic, kept)
@@ -30,7 +30,7 @@ pub proof fn nothing_is_written_off(kept: [Handout], at: Size, need: Need) {
 }
 
 // No more is ever owed than one of the lessons lacked.
-pub proof fn nothing_is_made_up(kept: [Handout], topic: Topic) {
+pub proof fn nothing_is_made_up(kept: [BuiltLesson], topic: Topic) {
   require owed(topic, kept) > 0
   claim any lesson in kept {
     owed(topic, kept) <= needed_on(topic, lesson.needs) - asked_on(topic, lesson)
@@ -39,7 +39,7 @@ pub proof fn nothing_is_made_up(kept: [Handout], topic: Topic) {
   if owed(topic, kept[..kept.size - 1]) > 0 { nothing_is_made_up(kept[..kept.size - 1], topic) }
 }
 
-pub fn after(kept: [Handout]) -> Debts {
+pub fn after(kept: [BuiltLesson]) -> Debts {
   claim are_owed(result, kept)
 
   var debts = Debts()
@@ -48,7 +48,7 @@ pub fn after(kept: [Handout]) -> Debts {
   debts
 }
 
-pub spec fn are_owed(debts: Debts, kept: [Handout]) -> Bool {
+pub spec fn are_owed(debts: Debts, kept: [BuiltLesson]) -> Bool {
   every topic: Topic {
     if debts.get(topic) is some(count) {
       count == owed(topic, kept) and count > 0
@@ -58,7 +58,7 @@ pub spec fn are_owed(debts: Debts, kept: [Handout]) -> Bool {
   }
 }
 
-fn carry(debts: Debts, lesson: Handout) -> Debts {
+fn carry(debts: Debts, lesson: BuiltLesson) -> Debts {
   claim every topic, count in result { count == owed_on(topic, debts, lesson) and count > 0 }
   claim every topic: Topic { result.has(topic) or owed_on(topic, debts, lesson) <= 0 }
 
@@ -76,7 +76,7 @@ fn carry(debts: Debts, lesson: Handout) -> Debts {
   left
 }
 
-spec fn owed_on(topic: Topic, debts: Debts, lesson: Handout) -> Int {
+spec fn owed_on(topic: Topic, debts: Debts, lesson: BuiltLesson) -> Int {
   max(debts.get(topic) else 0, needed_on(topic, lesson.needs)) - asked_on(topic, lesson)
 }
 

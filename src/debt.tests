@@ -1,11 +1,11 @@
-import ./handout { Asked }
+import ./built_lesson { Asked }
 
 const word: Topic = :word("warten")
 
 // Each lesson is given as how many questions on the word it needed, and how many it has.
 fn owed_after(lessons: [(Int, Int)]) -> Int? {
   question = Asked { text: "", translation: "", topics: [:grammar("warten"), word] }
-  kept = lessons.map(((needed, found)) => Handout {
+  kept = lessons.map(((needed, found)) => BuiltLesson {
     page: "",
     key: "",
     needs: if needed == 0 {

@@ -5,9 +5,9 @@
 import cli
 import io
 import system
+import ./built_lesson { BuiltLesson }
 import ./changes
 import ./course { Course, Mistakes }
-import ./handout { Handout }
 import ./input { Problem }
 import ./outline { Outline }
 import ./pages
@@ -63,13 +63,13 @@ fn lock_folder(outline: Outline, folder: Path) -> io.Lock {
   }
 }
 
-fn read_first_lessons(folder: Path, group: Str, count: Size) -> List<Handout> {
+fn read_first_lessons(folder: Path, group: Str, count: Size) -> List<BuiltLesson> {
   if count == 0 { [] } else { record.first_lessons(saving.read_back(folder, group), count) }
 }
 
 // Returns each group's kept lessons, in the order of the groups.
-fn read_kept(outline: Outline, folder: Path) -> List<List<Handout>> {
-  var kept = List<List<Handout>>(), reasons = List<Text>()
+fn read_kept(outline: Outline, folder: Path) -> List<List<BuiltLesson>> {
+  var kept = List<List<BuiltLesson>>(), reasons = List<Text>()
   for group in outline.groups {
     kept.push(read_first_lessons(folder, group, outline.handed_out_to(group))) catch e {
       reason: Text = match e {
@@ -86,7 +86,7 @@ fn read_kept(outline: Outline, folder: Path) -> List<List<Handout>> {
 }
 
 // Fails if a kept lesson now teaches other topics, and warns if its sentences have changed.
-fn check_kept(course: Course, kept: [List<Handout>]) {
+fn check_kept(course: Course, kept: [List<BuiltLesson>]) {
   var errors = List<Problem>(), warnings = List<Problem>()
   for at, group in course.outline.groups {
     errors.append(changes.in_topics(kept[at], Syllabus.new(course.outline.lessons, group), group))
@@ -97,7 +97,7 @@ fn check_kept(course: Course, kept: [List<Handout>]) {
   print_problems("warning", warnings)
 }
 
-fn summary(book: Workbook, lessons: [Handout]) -> Text {
+fn summary(book: Workbook, lessons: [BuiltLesson]) -> Text {
   var due = 0, included = 0
   for lesson in lessons {
     reviews = lesson.needs.filter(need => need.purpose == :review)

@@ -3,10 +3,10 @@
 import codec
 import markup
 import sha256
+import ./built_lesson { BuiltLesson }
 import ./course { Course }
 import ./direction { Direction }
 import ./exercise { Exercise, questions_on }
-import ./handout { Handout }
 import ./outline { Topic }
 import ./page_format
 import ./question { Question }
@@ -32,7 +32,7 @@ fn Languages.new(course: Course) -> Languages {
 }
 
 // Returns all of the group's lessons, starting with the kept ones.
-pub fn lay_out(course: Course, book: Workbook) -> List<Handout> {
+pub fn lay_out(course: Course, book: Workbook) -> List<BuiltLesson> {
   claim result.size == book.kept.size + book.chapters.size
   claim result[..book.kept.size] == book.kept
 
@@ -41,7 +41,7 @@ pub fn lay_out(course: Course, book: Workbook) -> List<Handout> {
 }
 
 // The page and the key show the same code, so that a tutor can match a sheet with its answers.
-fn lay_out_chapter(course: Course, chapter: Chapter, languages: Languages) -> Handout {
+fn lay_out_chapter(course: Course, chapter: Chapter, languages: Languages) -> BuiltLesson {
   title = if chapter.title.is_empty() { "" } else { ": {chapter.title}" }
   heading: Html = "<h2>Lesson {chapter.lesson + 1}{title}</h2>\n"
   page: Html = "{new_topics(course, chapter, languages)}{exercises_html(chapter, languages)}"
@@ -50,18 +50,18 @@ fn lay_out_chapter(course: Course, chapter: Chapter, languages: Languages) -> Ha
   owed = chapter.targets.filter(need => need.purpose == :catch_up)
   key: Html = "{answers}{places("Reviews due", due, chapter)}{places("Catching up", owed, chapter)}"
   code = code_of(Html.join([heading, page, key]).text())
-  Handout {
+  BuiltLesson {
     page: lesson_html(heading, code, page).into_text(),
     key: lesson_html(heading, code, key).into_text(),
     needs: chapter.needs,
     questions: chapter.exercises.flat_map(
-      exercise => exercise.questions.map(asked => handout.asked(asked.card.sentence))
+      exercise => exercise.questions.map(asked => built_lesson.asked(asked.card.sentence))
     ),
   }
 }
 
 // Both show the same edition, so that a tutor can tell which key goes with a printed workbook.
-pub fn bind(course: Course, group: Str, lessons: [Handout]) -> Pages {
+pub fn bind(course: Course, group: Str, lessons: [BuiltLesson]) -> Pages {
   sheets = joined(lessons.map(lesson => lesson.page))
   answers = joined(lessons.map(lesson => lesson.key))
   subtitle = "for {group}, edition {code_of(Html.join([sheets, answers]).text())}"
@@ -72,13 +72,13 @@ pub fn bind(course: Course, group: Str, lessons: [Handout]) -> Pages {
 }
 
 // Serves as the key while the workbook is replaced. Kept lessons are the same in both editions.
-pub fn stopgap_key(course: Course, group: Str, kept: [Handout]) -> Text {
+pub fn stopgap_key(course: Course, group: Str, kept: [BuiltLesson]) -> Text {
   answers = joined(kept.map(lesson => lesson.key))
   subtitle = "Key for {group}, with only the lessons that have been handed out"
   document(course, subtitle, page_format.stopgap(key_note, answers))
 }
 
-// A handout's HTML was escaped when it was laid out. A kept one comes from the output folder, and
+// A lesson's HTML was escaped when it was laid out. A kept one comes from the output folder, and
 // whoever could plant markup there could edit the pages themselves.
 fn joined(lessons: [Text]) -> Html { markup.any_html(lessons.join("")) }
 

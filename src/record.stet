@@ -4,21 +4,21 @@
 // workbook that's there settles which of the two records is in force.
 import bytes { Bytes }
 import sha256
-import ./handout { Handout }
+import ./built_lesson { BuiltLesson }
 import ./page_format
 
-data Record { lessons: List<Handout> }
+data Record { lessons: List<BuiltLesson> }
 Record is Bytes { is_saved = true }
 
 const checksum_size = 32
 
-pub fn encode(lessons: [Handout]) -> List<u8> {
+pub fn encode(lessons: [BuiltLesson]) -> List<u8> {
   contents = bytes.encode(Record { lessons })
   concat([sha256.sha256(contents), contents])
 }
 
 // Returns none if the record is damaged.
-fn decode(saved: [u8]) -> List<Handout>? {
+fn decode(saved: [u8]) -> List<BuiltLesson>? {
   contents = try saved.slice(checksum_size, saved.size)
   if not saved.starts_with(sha256.sha256(contents)) { return none }
   (try bytes.try_decode<Record>(contents)).lessons
@@ -42,7 +42,7 @@ pub table Trouble | message: Str {
 }
 
 // Returns the first lessons, just as they stand in the workbook and the key.
-pub fn first_lessons(found: Found, count: Size) -> List<Handout> {
+pub fn first_lessons(found: Found, count: Size) -> List<BuiltLesson> {
   claim if succeeds { result.size == count }
   claim if succeeds and found.workbook is some(workbook) {
     page_format.lessons_in(workbook).first_items(count) == result.map(lesson => lesson.page)

@@ -2,7 +2,7 @@ import ./pages
 import ./samples
 import ./workbook
 
-data Build { lessons: List<Handout>, files: Found }
+data Build { lessons: List<BuiltLesson>, files: Found }
 
 // The two lessons have the sentence, or else none.
 fn build(sentences: [Str]) -> Build {
@@ -22,7 +22,7 @@ fn build(sentences: [Str]) -> Build {
 fn earlier() -> Build { build(["Motor!|Engine!|"]) }
 fn later() -> Build { build(["Motor?|Engine?|"]) }
 
-test "any lessons read back as they were saved" (lessons: List<Handout>) {
+test "any lessons read back as they were saved" (lessons: List<BuiltLesson>) {
   expect decode(encode(lessons)) == lessons
 }
 

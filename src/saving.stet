@@ -7,8 +7,8 @@
 // - no more people can read a file than could read the one that it replaces
 import file_details
 import io
+import ./built_lesson { BuiltLesson }
 import ./course { Course }
-import ./handout { Handout }
 import ./pages
 import ./record
 import ./requests
@@ -31,7 +31,7 @@ pub fn read_back(folder: Path, group: Str) -> record.Found {
 }
 
 // `lessons` has all of each book's lessons. The folder has to be locked.
-pub fn save(course: Course, books: [Workbook], lessons: [List<Handout>], folder: Path) {
+pub fn save(course: Course, books: [Workbook], lessons: [List<BuiltLesson>], folder: Path) {
   // 1. Refuse any group's links. Nothing has changed yet.
   files = books.map(book => GroupFiles(folder, book.group))
   for of_group in files { of_group.refuse_links() }
@@ -47,7 +47,7 @@ pub fn save(course: Course, books: [Workbook], lessons: [List<Handout>], folder:
   sheet.save(requests.render(course, books))
 }
 
-fn save_group(course: Course, book: Workbook, lessons: [Handout], files: GroupFiles) {
+fn save_group(course: Course, book: Workbook, lessons: [BuiltLesson], files: GroupFiles) {
   // 1. If an earlier run stopped after step 4 or 5, finish its record, since step 2 would overwrite
   // it. This leaves the old workbook with its record in the usual place.
   if read_if_there(files.record.pending) is some(left)

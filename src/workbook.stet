@@ -1,9 +1,9 @@
 // Plans one group's workbook, a chapter for each lesson that hasn't been handed out.
 import ./arrangement
+import ./built_lesson { BuiltLesson }
 import ./course { Course }
 import ./debt
 import ./exercise { Exercise, is_asked, questions_on }
-import ./handout { Handout }
 import ./outline { Topic }
 import ./question { Card }
 import ./selection { Level, Need }
@@ -22,9 +22,14 @@ pub data Chapter {
 }
 
 // The chapters are for the lessons that come after the kept ones.
-pub data Workbook { group: Text, syllabus: Syllabus, kept: List<Handout>, chapters: List<Chapter> }
+pub data Workbook {
+  group: Text,
+  syllabus: Syllabus,
+  kept: List<BuiltLesson>,
+  chapters: List<Chapter>,
+}
 
-pub fn plan(course: Course, group: Str, kept: [Handout] = []) -> Workbook {
+pub fn plan(course: Course, group: Str, kept: [BuiltLesson] = []) -> Workbook {
   require kept.size <= course.outline.lessons.size
   claim identical(result.syllabus, Syllabus.new(course.outline.lessons, group))
   claim result.group == group and result.kept == kept
@@ -68,10 +73,11 @@ pub fn plan(course: Course, group: Str, kept: [Handout] = []) -> Workbook {
   claim every chapter in result.chapters { hints_as_outlined(chapter, course) }
 
   syllabus = Syllabus.new(course.outline.lessons, group)
-  var chapters = List<Chapter>(), times_used = handout.times_seen(kept, course.bank)
+  var chapters = List<Chapter>(), times_used = built_lesson.times_seen(kept, course.bank)
   for lesson in kept.size..course.outline.lessons.size {
-    unpaid = if lesson == kept.size { kept } else { [] }
-    chapters.push(plan_chapter(course, level_at(course, syllabus, lesson), unpaid, edit times_used))
+    level = level_at(course, syllabus, lesson)
+    to_catch_up_on = if lesson == kept.size { kept } else { [] }
+    chapters.push(plan_chapter(course, level, to_catch_up_on, edit times_used))
   }
 
   Workbook { group, syllabus, kept, chapters }
@@ -109,7 +115,7 @@ spec fn lists_its_needs(chapter: Chapter, course: Course, taught: Syllabus, less
   }
 }
 
-spec fn aims_at_what_is_owed(targets: [Need], needs: [Need], kept: [Handout]) -> Bool {
+spec fn aims_at_what_is_owed(targets: [Need], needs: [Need], kept: [BuiltLesson]) -> Bool {
   every need: Need {
     owed = debt.owed(need.topic, kept)
     targets.has(need)
@@ -122,7 +128,7 @@ spec fn aims_at_what_is_owed(targets: [Need], needs: [Need], kept: [Handout]) ->
 }
 
 // Whatever is owed is in the lesson, or else the tutor is asked for the rest.
-spec fn settles_or_asks(chapter: Chapter, kept: [Handout]) -> Bool {
+spec fn settles_or_asks(chapter: Chapter, kept: [BuiltLesson]) -> Bool {
   every topic: Topic {
     questions_on(topic, chapter.exercises) >= debt.owed(topic, kept)
       or any shortfall in chapter.missing {
@@ -182,11 +188,11 @@ pub fn level_at(course: Course, syllabus: Syllabus, lesson: Size) -> Level {
   Level { syllabus, lesson, explained_per_sentence: course.outline.explained_per_sentence }
 }
 
-// It catches up on what the `unpaid` lessons still lack.
+// It catches up on whatever is still owed from the `kept` lessons, which may be nothing.
 fn plan_chapter(
   course: Course,
   level: Level,
-  unpaid: [Handout],
+  kept: [BuiltLesson],
   edit times_used: List<Int>,
 ) -> Chapter {
   claim result.lesson == level.lesson
@@ -194,14 +200,14 @@ fn plan_chapter(
   claim accounts_for_reviews(result, level.syllabus, level.lesson)
   claim lists_its_needs(result, course, level.syllabus, level.lesson)
   claim is_missing_exactly(result.missing, result.targets, result.exercises)
-  claim aims_at_what_is_owed(result.targets, result.needs, unpaid)
-  claim settles_or_asks(result, unpaid)
+  claim aims_at_what_is_owed(result.targets, result.needs, kept)
+  claim settles_or_asks(result, kept)
   claim asks_only_for_what_is_lacking(result, course, level)
   claim draws_on_the_bank(result, course, level)
   claim hints_as_outlined(result, course)
 
   needs = selection.needs_at(level, course.outline.sentences_per_new_topic)
-  targets = targets_after(unpaid, needs)
+  targets = targets_after(kept, needs)
   chosen = selection.select(course.bank, level, targets, times_used)
   for id in chosen { times_used[id] += 1 }
   cards = chosen.map(id => question.card_for(course.bank.sentences[id], level, course))
@@ -227,17 +233,17 @@ fn plan_chapter(
   Chapter { lesson: level.lesson, title, needs, targets, exercises, missing }
 }
 
-fn targets_after(unpaid: [Handout], needs: [Need]) -> List<Need> {
-  claim aims_at_what_is_owed(result, needs, unpaid)
+fn targets_after(kept: [BuiltLesson], needs: [Need]) -> List<Need> {
+  claim aims_at_what_is_owed(result, needs, kept)
   claim every need in needs {
     result.has(need) or catches_up(result, need.topic, need.sentences)
   }
 
   claim every topic: Topic {
-    debt.owed(topic, unpaid) == 0 or catches_up(result, topic, debt.owed(topic, unpaid))
+    debt.owed(topic, kept) == 0 or catches_up(result, topic, debt.owed(topic, kept))
   }
 
-  debt.targets(needs, debt.after(unpaid))
+  debt.targets(needs, debt.after(kept))
 }
 
 spec fn catches_up(targets: [Need], topic: Topic, at_least: Int) -> Bool {

@@ -53,7 +53,7 @@ test "once every sentence has been seen, the least seen comes back" {
 }
 
 // The buyers' first lessons, as they're built with nothing handed out.
-fn built_from(course: Course, count: Int) -> List<Handout> {
+fn built_from(course: Course, count: Int) -> List<BuiltLesson> {
   pages.lay_out(course, plan(course, "buyers"))[..count]
 }
 

@@ -1,4 +1,4 @@
-// A lesson as it was built. Once it has been handed out, this is all that's known of it.
+// A lesson as it was built, whether or not it's handed out. A kept one is only known by this.
 import ./bank { Bank }
 import ./outline { Topic }
 import ./selection { Need }
@@ -12,15 +12,15 @@ pub fn asked(sentence: Sentence) -> Asked {
 }
 
 // `page` and `key` are finished HTML, so that not even a later layout can change them.
-pub data Handout { page: Text, key: Text, needs: List<Need>, questions: List<Asked> }
+pub data BuiltLesson { page: Text, key: Text, needs: List<Need>, questions: List<Asked> }
 
-pub fn Handout.questions_on(self, topic: Topic) -> Int {
+pub fn BuiltLesson.questions_on(self, topic: Topic) -> Int {
   @questions.count(question => question.topics.has(topic))
 }
 
 // How often the lessons have each of the bank's sentences. They're matched by their text, since
 // their places in the bank change.
-pub fn times_seen(kept: [Handout], bank: Bank) -> List<Int> {
+pub fn times_seen(kept: [BuiltLesson], bank: Bank) -> List<Int> {
   var times = Map<Text, Int>()
   for lesson in kept {
     for question in lesson.questions { times.increment(question.text) }
