@@ -56,7 +56,7 @@ test "a kept sentence may move in the bank, and may be tagged in another way" {
 }
 
 test "a kept sentence with another text or translation gets a warning for each lesson" {
-  changed = each("Hier, dort!|Here, there?|", "Hier, dort?|Here or there?|", "")
+  changed = each("Hier, dort!|Here, there?|", "Hier, dort?|Here or there?|", "||")
   rest = "for buyers keeps \"Hier, dort?\", which is no longer in the bank as \"Here, there?\""
   expect warnings_with(["Preis!|Price!|", changed])
     == ["sentences.csv: lesson 1 {rest}", "sentences.csv: lesson 2 {rest}"]

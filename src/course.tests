@@ -1,4 +1,5 @@
 import random { Rng }
+import ./samples { Sample }
 
 const good = Files {
   outline: "title: T\ngroups: a, b\nlesson: One\nwords: ich, sein\ngrammar: present",
@@ -80,17 +81,6 @@ test "a word is the same in each file, however its accents and spaces were typed
   expect found.bank.sentences.map(kept => kept.topics) == [[:word("die Tür")]]
 }
 
-// The sentences start on line 2.
-fn course_from(names: [Text], entries: [Text], sentences: [Text]) -> Course {
-  read(Files {
-    outline: "title: T\ngroups: a\nnames: {names.join(",")}\nlesson: One",
-    words: "word;meaning\n" + entries.map(entry => "{entry};a meaning\n").join(""),
-    sentences: "sentence;translation;grammar\n" + sentences.map(it => "{it};x;\n").join(""),
-  }) catch mistakes {
-    panic("{mistakes.errors[0].describe()}")
-  }
-}
-
 fn with_any_apostrophes(text: Str, edit rng: Rng) -> Text {
   text.char_list().map(c => if c == '\'' and rng.chance(0.5) { "’" } else { "{c}" }).join("")
 }
@@ -124,14 +114,19 @@ const sentences_with_apostrophes: List<Text> = [
 
 test "the shape of an apostrophe changes nothing but how it's printed" (seed: u32) {
   entries = input.split_list(entries_with_apostrophes)
-  straight = course_from(names_with_apostrophes, entries, sentences_with_apostrophes)
+  straight = Sample {
+    names: names_with_apostrophes.join(", "),
+    words: entries,
+    sentences: sentences_with_apostrophes,
+  }.read()
+
   expect straight.bank.sentences.map(kept => kept.line) == [2, 3, 4, 5, 6, 7, 8]
 
   var rng = random.new(seed)
   names = names_with_apostrophes.map(name => with_any_apostrophes(name, edit rng))
   listed = entries.map(entry => with_any_apostrophes(entry, edit rng))
   typed = sentences_with_apostrophes.map(sentence => with_any_apostrophes(sentence, edit rng))
-  mixed = course_from(names, listed, typed)
+  mixed = Sample { names: names.join(", "), words: listed, sentences: typed }.read()
   expect mixed.warnings.map(warning => all_straight(warning.describe()))
     == straight.warnings.map(warning => warning.describe())
 
@@ -152,13 +147,15 @@ test "an entry or a name with the very same apostrophes comes first" {
   entries: List<Text> = ["don't", "don’t", "what's up", "what’s up", "O'Neil"]
   listed = if each(true, false) { entries.reversed() } else { entries }
   for entry in entries {
-    found = course_from(["O’Neil"], listed, ["[{entry}]", "[it={entry}]", "O’Neil"])
+    sentences: List<Text> = ["[{entry}]", "[it={entry}]", "O’Neil"]
+    found = Sample { names: "O’Neil", words: listed, sentences }.read()
     expect found.bank.sentences.map(kept => kept.topics) == [[:word(entry)], [:word(entry)], []]
   }
 }
 
 test "a word is left out if only its apostrophes could tell which of two it is, and they don't" {
-  found = course_from([], ["o'er'", "o’er’"], [each("o'er’", "O'er’", "[over=o'er’]")])
+  sentence = each("o'er’", "O'er’", "[over=o'er’]")
+  found = Sample { words: ["o'er'", "o’er’"], sentences: [sentence] }.read()
   expect found.warnings.map(warning => warning.message)
     == [`left out: "o'er’" needs the same apostrophes as "o'er'" or "o’er’"`]
 }

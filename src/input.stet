@@ -57,7 +57,7 @@ expect tidy("  Tu\u{308}r \t zu\n") == "Tür zu"
 expect split_list("ich,  Guten Tag ,, 我、你,") == ["ich", "Guten Tag", "我", "你"]
 
 test "finds the columns by name, whatever separates them" {
-  text = "Note;Meaning; Word\n;I, me;ich\n;;\nx;you;du\n"
+  text = "Note;Meaning; Word\n;I, me;ich\n;;\nx;you;du\n".replace(";", each(";", "\t", "|"))
   expect read_rows("f", text, ["word", "meaning"])
     == [Row { line: 2, cells: ["ich", "I, me"] }, Row { line: 4, cells: ["du", "you"] }]
 }

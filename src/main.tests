@@ -7,7 +7,7 @@ import server/scenarios {
   CommandResult, check_concurrent, read_file, read_file_bytes, remove_file, run_command,
   set_disk_fault, write_file,
 }
-import ./pages { Pages }
+import ./pages { Pages, edition }
 import ./rules
 
 // These are saved as on Windows.
@@ -473,18 +473,16 @@ fn expect_nothing_lost(kept: [(Text, Text)]) {
   for (group, book) in books {
     key = saved("{group}-key.html")
     expect rules.lessons_in(key).size == 1 and not key.contains("edition")
-      or edition_of(key) == edition_of(book)
+      or edition(key) == edition(book)
   }
 
   expect build_week("handed out: 4", coming).exit_code == 0
   expect first_lessons("engineers", 1) + first_lessons("buyers", 1) == kept
   for (group, book) in books {
     expect saved("{group}-workbook.html") == book
-    expect edition_of(saved("{group}-key.html")) == edition_of(book)
+    expect edition(saved("{group}-key.html")) == edition(book)
   }
 }
-
-fn edition_of(page: Str) -> Text? { (try page.cut_text("edition ").1).first_bytes(6) }
 
 test "a kill or a power cut changes no lesson that has been handed out" with scenarios {
   set_time_limit(120s)

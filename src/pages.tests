@@ -1,8 +1,8 @@
 import random
-import ./samples
+import ./samples { Sample }
 
-fn render(course: Course, group: Str) -> Pages {
-  bind(course, group, lay_out(course, workbook.plan(course, group)))
+fn render(course: Course) -> Pages {
+  bind(course, "buyers", lay_out(course, workbook.plan(course, "buyers")))
 }
 
 fn pages_for(sentences: [Str]) -> Pages {
@@ -10,10 +10,10 @@ fn pages_for(sentences: [Str]) -> Pages {
     "language: de\nlesson: Q&A\nwords: Motor, Preis\ngrammar: present\nlesson: Two",
     sentences,
   )
-  render(course, "buyers")
+  render(course)
 }
 
-fn edition(page: Str) -> Text? { (try page.cut_text("edition ").1).first_bytes(6) }
+pub fn edition(page: Str) -> Text? { (try page.cut_text("edition ").1).first_bytes(6) }
 
 fn codes(page: Str) -> List<Text> {
   page.split_text("Lesson code ").map(rest => copy rest.cut('<').0)[1..]
@@ -47,7 +47,7 @@ test "both pages say that they're UTF-8, and keep a question on one sheet with i
 
 test "a lesson needs no title" {
   course = samples.course_of("lesson:", [])
-  expect render(course, "buyers").key.contains("<h2>Lesson 1</h2>")
+  expect render(course).key.contains("<h2>Lesson 1</h2>")
 }
 
 test "a lesson with no exercises says so" {
@@ -85,22 +85,20 @@ test "a lesson's code changes with its questions or its answers, and not with an
   expect after[0] == before[0] and after[1] != before[1]
 }
 
-const hebrew: List<Text> = ["גרה", "כאן", "אוהבת"]
-
-fn pages_of(names: Str, words: [Text], rows: [Text]) -> Pages {
-  material = course.read(course.Files {
-    outline: "title: T\ngroups: a\nnames: {names}\nsentences per new topic: 9\n"
-      + "lesson:\nwords: {words.join(", ")}",
-    words: "word|meaning\n" + words.map(word => "{word}|x\n").join(""),
-    sentences: "sentence|translation|grammar\n{rows.join("\n")}",
-  })
-
-  expect material.warnings == []
-  render(material, "a")
+// One lesson, which teaches all the words and has room for all the sentences.
+fn one_lesson(names: Str, words: [Text], sentences: [Text]) -> Sample {
+  Sample {
+    names,
+    per_new_topic: 9,
+    lessons: samples.teaching([words.join(", ")]),
+    words,
+    sentences,
+  }
 }
 
 test "a Hebrew sentence runs from right to left, even if it starts with a Latin name" {
-  pages = pages_of("Anna, Paul", hebrew, ["Anna אוהבת Paul.|Anna loves Paul.|"])
+  hebrew: List<Text> = ["גרה", "כאן", "אוהבת"]
+  pages = render(one_lesson("Anna, Paul", hebrew, ["Anna אוהבת Paul.|Anna loves Paul."]).read_all())
   expect pages.key.contains("dir='rtl'>Anna <b>אוהבת</b> Paul.")
 
   // Without the mark, both names and the gap would be one run, from left to right.
@@ -145,7 +143,7 @@ test "sentences and translations run their languages' ways, wherever a foreign n
   }
 
   rng.shuffle(edit rows)
-  pages = pages_of(name, words, rows)
+  pages = render(one_lesson(name, words, rows).read_all())
   for (page, start, script) in [
     (pages.workbook[..], "<p lang=", learned),
     (pages.key[..], "<li lang=", learned),
@@ -165,10 +163,10 @@ test "a word and its meaning each run their own language's way" {
 }
 
 test "a hint follows the blank, is escaped, and isn't in the key" {
-  rows: List<Text> = ["Anna [forscht=R&D].|x|"]
-  pages = pages_of("Anna\ngap hints: yes", ["R&D"], rows)
+  plain = one_lesson("Anna", ["R&D"], ["Anna [forscht=R&D]."])
+  pages = render(Sample { ..plain, settings: "gap hints: yes" }.read_all())
   expect pages.workbook.contains(">Anna <span class='gap'></span> (R&amp;D).</p>")
   expect pages.key.contains(">Anna <b>forscht</b>.</li>") and not pages.key.contains("R&amp;D")
   expect codes(pages.key) == codes(pages.workbook)
-  expect codes(pages.key) != codes(pages_of("Anna", ["R&D"], rows).key)
+  expect codes(pages.key) != codes(render(plain.read_all()).key)
 }

@@ -1,16 +1,5 @@
 import random { Rng }
-import ./course { Course, Files }
-
-// The sentences start on line 2.
-fn course_with(entries: [Text], sentences: [Text]) -> Course {
-  course.read(Files {
-    outline: "title: T\ngroups: a\nlesson: One",
-    words: "word;meaning\n" + entries.map(entry => "{entry};a meaning\n").join(""),
-    sentences: "sentence;translation;grammar\n" + sentences.map(it => "{it};x;\n").join(""),
-  }) catch mistakes {
-    panic("{mistakes.errors[0].describe()}")
-  }
-}
+import ./samples { Sample }
 
 const some_entries =
   "we, give, up, on, it, go, be, sorry, I, zu, der, bis, Zeit, Fuß, Nummer, eins, "
@@ -19,7 +8,7 @@ const some_entries =
 // The phrases that the sentence's warning names, when `phrases` are listed too.
 fn named(phrases: Str, sentence: Text) -> Text {
   listed = phrases.split('|').map(it => copy it)
-  found = course_with(input.split_list(some_entries) + listed, [sentence])
+  found = Sample { words: input.split_list(some_entries) + listed, sentences: [sentence] }.read()
   [warning] = found.warnings else return "kept"
   expect warning.message.contains("needs brackets")
   listed.filter(phrase => warning.message.contains("\"{phrase}\"")).join("|")
@@ -88,7 +77,8 @@ test "a verb in two parts only starts a longer phrase if they stand together" {
 }
 
 test "a sentence that's left out for its phrase doesn't make the mended one a repeat" {
-  found = course_with(["we", "give", "up", "give up"], ["We give up.", "We [give up]."])
+  words: List<Text> = ["we", "give", "up", "give up"]
+  found = Sample { words, sentences: ["We give up.", "We [give up]."] }.read()
   expect found.bank.sentences.map(kept => kept.topics) == [[:word("we"), :word("give up")]]
   expect found.warnings.map(warning => warning.line) == [2]
 }
@@ -188,10 +178,10 @@ test "a sentence is left out just if it has a set phrase that isn't all in brack
 
   // Each starts with its line's number, so that none is a repeat.
   sentences = List.filled_by(30, _ => draw_sentence(edit rng))
-  found = course_with(
-    some_words + some_words.map(word => word.upper_ascii()) + listed.keys(),
-    List.filled_by(sentences.size, at => "{at + 2}{typed(sentences[at])}."),
-  )
+  found = Sample {
+    words: some_words + some_words.map(word => word.upper_ascii()) + listed.keys(),
+    sentences: List.filled_by(sentences.size, at => "{at + 2}{typed(sentences[at])}."),
+  }.read()
 
   for at, sentence in sentences {
     unclear = listed.keys().filter(entry => is_unclear(sentence, listed[entry]))
