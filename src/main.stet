@@ -130,7 +130,7 @@ fn rebuild(course: Course, folder: Path) -> List<Text> {
   List.filled_by(books.size, at => summary(books[at], lessons[at]))
 }
 
-fn main() -> u8 {
+pub fn main() -> u8 {
   options = cli.read<Options>("workbooks") catch e { return cli.report(e) }
   files = read_files(options.course.path()) catch e {
     return io.report(exit_unreadable, "workbooks: {e}")

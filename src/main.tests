@@ -9,6 +9,7 @@ import server/scenarios {
 }
 import ./pages { Pages, edition }
 import ./rules
+import ./scenes/scene { requested, saved }
 
 // These are saved as on Windows.
 const small_outline =
@@ -55,8 +56,6 @@ test "writes a workbook, a key and requests, and drops a request once it's met" 
     expect read_file("out/requests.csv") is some(revised) and revised.lines().size == 1
   })
 }
-
-fn saved(name: Str) -> Text { read_file("out/{name}") else panic("{name} wasn't saved") }
 
 fn saved_books() -> List<Pages> {
   rules.groups.map(group => Pages {
@@ -112,108 +111,12 @@ test "they keep every rule week after week, as the course changes" (seed: u32) w
   })
 }
 
-test "a sentence that's left out is only a warning" with scenarios {
-  with_course(() => {
-    write_file("course/sentences.csv", bank_header + "Ich!,,\n")
-    expect run_command("course out") == CommandResult {
-      stdout: "buyers: 0 questions, 0 of 1 review, 2 requests\n",
-      stderr: "warning: sentences.csv:2: left out: it has no translation\n",
-    }
-  })
-}
-
-test "every sentence that's left out gets its warning" with scenarios {
-  with_course(() => {
-    write_file("course/sentences.csv", bank_header + "Ich!,,\nIch?,,\n")
-    expect run_command("course out").stderr.lines() == [
-      "warning: sentences.csv:2: left out: it has no translation",
-      "warning: sentences.csv:3: left out: it has no translation",
-    ]
-  })
-}
-
 // Builds a course for buyers, from its outline's lessons and the rows of its two tables.
 fn build(lessons: Str, words: Str, sentences: Str) -> CommandResult {
   write_file("course/outline.txt", "title: At Work\ngroups: buyers\n{lessons}")
   write_file("course/words.csv", "word,meaning\n{words}")
   write_file("course/sentences.csv", "sentence,translation,grammar\n{sentences}")
   run_command("course out")
-}
-
-// The first lesson teaches `words`, and the second teaches "give up".
-fn build_give_up(words: Str, sentences: Str, settings: Str = "") -> CommandResult {
-  build(
-    "sentences per new topic: 1\n{settings}lesson: 1\nwords: {words}\nlesson: 2\nwords: give up",
-    "we,wir\nhe,er\nit,es\ngive,geben\nup,hinauf\ngive up,aufgeben",
-    sentences,
-  )
-}
-
-const give_up_warning =
-  "warning: sentences.csv:2: left out: \"give up\" needs brackets: [give up] or [give] [up]\n"
-
-test "a set phrase without brackets is left out, with a warning" with scenarios {
-  with_course(() => {
-    left_out = CommandResult {
-      stdout: "buyers: 0 questions, 0 of 3 reviews, 7 requests\n",
-      stderr: give_up_warning,
-    }
-
-    expect build_give_up("we, give, up", "We give up.,Wir geben auf.,") == left_out
-    expect build_give_up("he, give, up", "He [gives=give] up.,Er gibt auf.,") == left_out
-
-    bank = "Give up!,Gib auf!,\nWe give it up.,Wir geben es hinauf.,"
-    expect build_give_up("we, give, it, up", bank) == CommandResult {
-      stdout: "buyers: 2 questions, 4 of 4 reviews, 1 request\n",
-      stderr: give_up_warning,
-    }
-  })
-}
-
-test "a set phrase's words are read as they're bracketed" with scenarios {
-  with_course(() => {
-    no_explaining = "explained words per sentence: 0\n"
-    expect build_give_up("we, give, up", "We [give up].,Wir geben auf.,", no_explaining)
-      == CommandResult { stdout: "buyers: 1 question, 1 of 3 reviews, 5 requests\n" }
-    expect build_give_up("he, give, up", "He [gives=give] [up].,Er gibt nach oben.,")
-      == CommandResult { stdout: "buyers: 2 questions, 3 of 3 reviews, 1 request\n" }
-  })
-}
-
-test "punctuation only breaks a set phrase if it's between the words" with scenarios {
-  with_course(() => {
-    greeting = build(
-      "sentences per new topic: 1\nlesson: 1\nwords: hello, how, are, you",
-      "hello,hallo\nhow,wie\nare,sind\nyou,Sie\nHow are you?,Wie geht es Ihnen?",
-      `"Hello, how are you?","Hallo, wie geht es Ihnen?",`,
-    )
-    expect greeting == CommandResult {
-      stdout: "buyers: 0 questions, 0 of 0 reviews, 4 requests\n",
-      stderr: "warning: sentences.csv:2: left out: \"How are you?\" needs brackets: "
-        + "[How are you?] or [How] [are] [you]?\n",
-    }
-
-    answer = build(
-      "sentences per new topic: 1\nlesson: 1\nwords: no, problem, solved",
-      "no,nein\nproblem,Problem\nsolved,gelöst\nno problem,gern geschehen",
-      `"No, problem solved.","Nein, das ist erledigt.",`,
-    )
-    expect answer == CommandResult { stdout: "buyers: 1 question, 0 of 0 reviews, 0 requests\n" }
-  })
-}
-
-test "a figure that's to be put in order keeps its minus sign" with scenarios {
-  with_course(() => {
-    bank = ["-5", "-8", "-20"].map(it => "Es [sind=sein] {it} Grad.,It is {it} degrees.,\n")
-    run = build(
-      "sentences per new topic: 3\nlesson: 1\nwords: es, sein, Grad",
-      "es,it\nsein,to be\nGrad,degree",
-      bank.join(""),
-    )
-    expect run == CommandResult { stdout: "buyers: 3 questions, 0 of 0 reviews, 0 requests\n" }
-    expect saved("buyers-workbook.html").contains("<span class='tile'>-8</span>")
-    expect saved("buyers-key.html").contains(">Es sind -8 Grad.<")
-  })
 }
 
 test "a mistake in the course exits with 1, and writes nothing" with scenarios {
@@ -520,13 +423,6 @@ test "a run that keeps lessons and one that replaces them act one after the othe
   })
 }
 
-// The lesson, the topic, what it's needed for and how many it takes, in each of the group's rows.
-fn requested(group: Str) -> List<Text> {
-  csv.rows(saved("requests.csv"), ',')
-    .filter(row => row[0] == group)
-    .map(row => "{row[1]} {row[3]} {row[5]} {row[6]}")
-}
-
 fn catching_up(group: Str) -> List<List<Text>> {
   rules.lessons_in(saved("{group}-key.html")).map(key => rules.listed(key, "Catching up"))
 }
@@ -664,147 +560,6 @@ test "gap hints that are neither yes nor no exit with 1" with scenarios {
   with_course(() => {
     expect build_rhine("gap hints: sometimes", going_lessons, going)
       == CommandResult { exit_code: 1, stderr: "error: outline.txt:5: expected yes or no\n" }
-  })
-}
-
-// Each of the lessons is the list of words that it teaches.
-fn build_with_names(
-  names: Str,
-  wanted: Int,
-  lessons: [Str],
-  words: Str,
-  bank: Str,
-) -> CommandResult {
-  outlined = lessons.map(taught => "lesson: L\nwords: {taught}\n").join("")
-  build("names: {names}\nsentences per new topic: {wanted}\n{outlined}", words, bank)
-}
-
-fn left_out_at(lines: [Int], reason: Str) -> Text {
-  lines.map(line => "warning: sentences.csv:{line}: left out: {reason}\n").join("")
-}
-
-test "a capital doesn't pass an untaught word off as a taught one" with scenarios {
-  with_course(() => {
-    tomorrow = build_with_names(
-      "Anna, Paul",
-      1,
-      ["Morgen, sagen, kommen, Wie bitte?, usw.", "morgen"],
-      "Morgen,morning\nmorgen,tomorrow\nsagen,to say\nkommen,to come\nWie bitte?,Pardon?\nusw.,etc.",
-      """
-        Anna [sagt=sagen]: „Morgen [kommt=kommen] Paul.“,"Anna says, ""Paul is coming tomorrow.\"\"\",
-        [Wie bitte?] Morgen [kommt=kommen] Paul.,Pardon? Paul is coming tomorrow.,
-        Anna – Morgen [kommt=kommen] Paul.,Anna – Paul is coming tomorrow.,
-        "Anna, Paul usw. Morgen kommen Anna, Paul.","Anna, Paul etc. Anna and Paul are coming tomorrow.",
-        """,
-    )
-    expect tomorrow == CommandResult {
-      stdout: "buyers: 0 questions, 0 of 5 reviews, 11 requests\n",
-      stderr: left_out_at([2, 3, 4, 5], `"Morgen" needs a tag: [Morgen=Morgen] or [Morgen=morgen]`),
-    }
-
-    food = build_with_names(
-      "Anna, Paul",
-      1,
-      ["essen", "wir, brauchen"],
-      "essen,to eat\nwir,we\nbrauchen,to need",
-      "Wir brauchen ... Essen.,We need ... food.,\nWir brauchen … Essen.,We need … food.,",
-    )
-    expect food == CommandResult {
-      stdout: "buyers: 0 questions, 0 of 1 review, 4 requests\n",
-      stderr: left_out_at([2, 3], `"Essen" needs a tag: [Essen=Essen] or [Essen=essen]`),
-    }
-
-    will = build_with_names(
-      "Anna, Paul, Will",
-      1,
-      ["ask, come"],
-      "ask,fragen\ncome,kommen\nwill,werden",
-      """
-        "Anna [asks=ask], ""Will Paul come?\"\"\",Anna fragt: „Wird Paul kommen?“,
-        "Come, Will!","Komm, Will!",
-        """,
-    )
-    expect will == CommandResult {
-      stdout: "buyers: 1 question, 0 of 0 reviews, 1 request\n",
-      stderr: left_out_at([2], `"Will" needs a tag: [Will=Will] or [Will=will]`),
-    }
-  })
-}
-
-test "a capital needs no tag where a sentence clearly starts, or clearly doesn't" with scenarios {
-  with_course(() => {
-    run = build_with_names(
-      "Anna, Paul",
-      4,
-      ["kommen, wir, Sie, danke, Wie bitte?"],
-      "kommen,to come\nwir,we\nSie,you\nsie,they\ndanke,thanks\nWie bitte?,Pardon?",
-      """
-        [Wie bitte?] Wir kommen.,Pardon? We are coming.,
-        Danke. Wir kommen.,Thanks. We are coming.,
-        "Anna, Sie kommen.","Anna, you are coming.",
-        Anna: „[Wir=wir] kommen.“,"Anna: ""We are coming.\"\"\",
-        """,
-    )
-    expect run == CommandResult { stdout: "buyers: 4 questions, 0 of 0 reviews, 4 requests\n" }
-  })
-}
-
-test "a curly apostrophe doesn't hide a set phrase, a word or a name" with scenarios {
-  with_course(() => {
-    apart = build_with_names(
-      "Anna, Paul",
-      1,
-      ["what, be, up", "what's up"],
-      "what,was\nbe,sein\nup,oben\nwhat's up,was ist los",
-      `"[What’s=what+be] up, Anna?","Was ist los, Anna?",`,
-    )
-    expect apart == CommandResult {
-      stdout: "buyers: 0 questions, 0 of 3 reviews, 7 requests\n",
-      stderr: left_out_at([2], `"what's up" needs brackets: [what's up] or [what's] [up]`),
-    }
-
-    bracketed = build_with_names(
-      "Anna, Paul, O’Neil",
-      2,
-      ["what's up, don't"],
-      "what's up,was ist los\ndon't,nicht",
-      """
-        "[What’s up], Anna?","Was ist los, Anna?",
-        "[What's up], O'Neil?","Was ist los, O'Neil?",
-        "Don’t, Paul!","Nicht, Paul!",
-        """,
-    )
-    expect bracketed == CommandResult { stdout: "buyers: 3 questions, 0 of 0 reviews, 1 request\n" }
-    expect requested("buyers") == ["1 don't practice 1"]
-    expect key_sentences().sorted() == ["Don’t, Paul!", "What's up, O'Neil?", "What’s up, Anna?"]
-  })
-}
-
-// The sentences in the buyers' key.
-fn key_sentences() -> List<Text> {
-  key = saved("buyers-key.html").replace("<b>", "").replace("</b>", "").replace("&#39;", "'")
-  key.split_text("<li lang=").list()[1..].map(item => copy item.split_in(ascii_set("<>")).list()[1])
-}
-
-test "a space just inside a bracket still parts two words in the key" with scenarios {
-  with_course(() => {
-    run = build_with_names(
-      "Anna, Paul",
-      2,
-      ["guten Tag, gehen"],
-      "guten Tag,hello\ngehen,to go",
-      """
-        [Guten Tag ]Anna!,Hello Anna!,
-        [Guten Tag] Anna!,Hello Anna!,
-        Anna[ ging=gehen].,Anna left.,
-        Anna [ ging = gehen ].,Anna left.,
-        """,
-    )
-    expect key_sentences().sorted() == ["Anna ging.", "Guten Tag Anna!"]
-    expect run == CommandResult {
-      stdout: "buyers: 2 questions, 0 of 0 reviews, 2 requests\n",
-      stderr: left_out_at([3], "it repeats line 2") + left_out_at([5], "it repeats line 4"),
-    }
   })
 }
 
@@ -956,21 +711,5 @@ test "requests that are a link are replaced by a file that nobody else can read"
     replace_with_link("requests.csv", "../course/words.csv")
     expect_rebuild_leaves([0o644, 0o644, 0o644, 0o600])
     expect read_file("course/words.csv") == small_words
-  })
-}
-
-test "a figure that's to be put in order keeps its decimal point" with scenarios {
-  with_course(() => {
-    run = build_with_names(
-      "Anna, Paul",
-      1,
-      ["add, mm"],
-      "add,addieren\nmm,Millimeter",
-      `Add .5 mm.,"Addiere 0,5 mm.",`,
-    )
-    expect run == CommandResult { stdout: "buyers: 1 question, 0 of 0 reviews, 0 requests\n" }
-    tiles = saved("buyers-workbook.html").split_text("<span class='tile'>").list()[1..]
-    expect tiles.map(tile => copy tile.cut('<').0).sorted() == [".5", "add", "mm"]
-    expect key_sentences() == ["Add .5 mm."]
   })
 }

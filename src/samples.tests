@@ -8,6 +8,7 @@ pub data Sample {
   names: Text = "",
   settings: Text = "",  // more lines of the outline, which start on line 4
   per_new_topic: Int? = none,
+  explained: Int? = none,
   lessons: Text = "lesson: One",
   words: List<Text> = [],      // each is "word|meaning", or just the word
   sentences: List<Text> = [],  // each is "tagged|translation|grammar", or just the start of that
@@ -16,8 +17,10 @@ pub data Sample {
 // The first word and the first sentence are each on line 2.
 pub fn Sample.files(self) -> Files {
   wanted = @per_new_topic.map(count => "sentences per new topic: {count}") else ""
+  explained = @explained.map(count => "explained words per sentence: {count}") else ""
+  header = "title: T\ngroups: {@groups}\nnames: {@names}"
   Files {
-    outline: "title: T\ngroups: {@groups}\nnames: {@names}\n{@settings}\n{wanted}\n{@lessons}",
+    outline: [header, @settings, wanted, explained, @lessons].join("\n"),
     words: as_csv(["word", "meaning"], @words, defaults: ["", "a meaning"]),
     sentences: as_csv(["sentence", "translation", "grammar"], @sentences, defaults: ["", "x", ""]),
   }

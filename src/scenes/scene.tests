@@ -1,0 +1,29 @@
+// What the tests in this folder and in main.tests share. Each runs the real main on a simulated
+// machine, usually as `workbooks course out`.
+import csv
+import server/scenarios { CommandResult, read_file, run_command, write_file }
+import /src/main
+import /src/samples { Sample }
+
+pub fn on_machine(scene: fn()) { scenarios.run(main.main, autostart: false, scene) }
+
+pub fn write_course(sample: Sample, folder: Str = "course") {
+  files = sample.files()
+  write_file("{folder}/outline.txt", files.outline)
+  write_file("{folder}/words.csv", files.words)
+  write_file("{folder}/sentences.csv", files.sentences)
+}
+
+pub fn build(sample: Sample) -> CommandResult {
+  write_course(sample)
+  run_command("course out")
+}
+
+pub fn saved(name: Str) -> Text { read_file("out/{name}") else panic("{name} wasn't saved") }
+
+// The lesson, the topic, what it's needed for and how many it takes, in each of the group's rows.
+pub fn requested(group: Str) -> List<Text> {
+  csv.rows(saved("requests.csv"), ',')
+    .filter(row => row[0] == group)
+    .map(row => "{row[1]} {row[3]} {row[5]} {row[6]}")
+}
