@@ -9,7 +9,7 @@ import server/scenarios {
 }
 import ./pages { Pages, edition }
 import ./rules
-import ./scenes/scene { requested, saved }
+import ./scenes/scene { first_lessons, requested, saved }
 
 // These are saved as on Windows.
 const small_outline =
@@ -109,14 +109,6 @@ test "they keep every rule week after week, as the course changes" (seed: u32) w
       model = model.a_week_later(edit rng, built)
     }
   })
-}
-
-// Builds a course for buyers, from its outline's lessons and the rows of its two tables.
-fn build(lessons: Str, words: Str, sentences: Str) -> CommandResult {
-  write_file("course/outline.txt", "title: At Work\ngroups: buyers\n{lessons}")
-  write_file("course/words.csv", "word,meaning\n{words}")
-  write_file("course/sentences.csv", "sentence,translation,grammar\n{sentences}")
-  run_command("course out")
 }
 
 test "a mistake in the course exits with 1, and writes nothing" with scenarios {
@@ -244,13 +236,6 @@ fn after_first_week(scene: fn()) {
     ]
     scene()
   })
-}
-
-// The group's first lessons, each as its workbook and its key have it.
-fn first_lessons(group: Str, count: Int) -> List<(Text, Text)> {
-  sheets = rules.lessons_in(saved("{group}-workbook.html"))
-  answers = rules.lessons_in(saved("{group}-key.html"))
-  List.filled_by(count, at => (sheets[at], answers[at]))
 }
 
 fn whole_folder() -> List<List<u8>?> {
@@ -479,87 +464,6 @@ test "a debt that can't be met is one request, and only moves on with its lesson
     expect build_week("handed out: 3", full_bank).stdout.lines()[1]
       == "buyers: 10 questions, 4 of 5 reviews, 1 request, 3 lessons kept"
     expect requested("buyers") == ["4 zahlen catch-up 1"]
-  })
-}
-
-// The settings start on line 5.
-fn build_rhine(settings: Str, lessons: Str, bank: Str) -> CommandResult {
-  build(
-    "names: Anna, Paul, Rhein\nsentences per new topic: 1\n{settings}\n{lessons}",
-    "gehen,to go\ngestern,yesterday\nzu,to\nder,the\nwillkommen,welcome",
-    bank,
-  )
-}
-
-// The buyers' sentences with gaps, lesson after lesson.
-fn gaps() -> List<Text> {
-  saved("buyers-workbook.html")
-    .replace("<span class='gap'></span>", "____")
-    .split('>')
-    .map(text => copy text.cut('<').0)
-    .filter(text => text.contains("____"))
-}
-
-const going_lessons = "lesson: One\nwords: gehen\nlesson: Revision"
-const going = "Anna [ging=gehen].,Anna left.,\nPaul [geht=gehen].,Paul is leaving.,"
-
-test "gap hints only show in the lessons that aren't kept" with scenarios {
-  with_course(() => {
-    summary = "buyers: 2 questions, 1 of 1 review, 0 requests"
-    expect build_rhine("", going_lessons, going) == CommandResult { stdout: "{summary}\n" }
-    expect gaps() == ["Anna ____.", "Paul ____."]
-
-    plain = first_lessons("buyers", 1)
-    expect build_rhine("gap hints: yes\nhanded out: 1", going_lessons, going)
-      == CommandResult { stdout: "{summary}, 1 lesson kept\n" }
-    expect gaps() == ["Anna ____.", "Paul ____ (gehen)."] and first_lessons("buyers", 1) == plain
-
-    expect build_rhine("gap hints: yes", going_lessons, going)
-      == CommandResult { stdout: "{summary}\n" }
-    expect gaps() == ["Anna ____ (gehen).", "Paul ____ (gehen)."]
-
-    expect build_rhine("gap hints: no\nhanded out: 1", going_lessons, going).exit_code == 0
-    expect gaps() == ["Anna ____ (gehen).", "Paul ____."]
-  })
-}
-
-// Builds one lesson from one sentence, and returns its gap if it has one.
-fn gaps_from(setting: Str, words: Str, row: Str) -> List<Text> {
-  expect build_rhine(setting, "lesson: One\nwords: {words}", row)
-    == CommandResult { stdout: "buyers: 1 question, 0 of 0 reviews, 0 requests\n" }
-  gaps()
-}
-
-test "a contraction's hint has its words, and a word with no `=` has no hint" with scenarios {
-  with_course(() => {
-    expect gaps_from("gap hints: yes", "zu, der", "[Zum=zu+der] Rhein!,To the Rhine!,")
-      == ["____ (zu + der) Rhein!"]
-    expect gaps_from("gap hints: yes", "willkommen", `"Willkommen, Anna!","Welcome, Anna!",`)
-      == ["____, Anna!"]
-  })
-}
-
-test "only with hints is a tagged word preferred for the gap" with scenarios {
-  with_course(() => {
-    row = "Anna [ging=gehen] gestern.,Anna left yesterday.,"
-    expect gaps_from("gap hints: no", "gehen, gestern", row) == ["Anna ging ____."]
-    expect gaps_from("Gap hints: Yes", "gehen, gestern", row) == ["Anna ____ (gehen) gestern."]
-  })
-}
-
-test "a word that its hint would give away is no gap, and its sentence is still asked"
-    with scenarios {
-  with_course(() => {
-    row = "[Geh=gehen] Anna!,Go Anna!,"
-    expect gaps_from("gap hints: no", "gehen", row) == ["____ Anna!"]
-    expect gaps_from("gap hints: yes", "gehen", row) == []
-  })
-}
-
-test "gap hints that are neither yes nor no exit with 1" with scenarios {
-  with_course(() => {
-    expect build_rhine("gap hints: sometimes", going_lessons, going)
-      == CommandResult { exit_code: 1, stderr: "error: outline.txt:5: expected yes or no\n" }
   })
 }
 

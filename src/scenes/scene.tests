@@ -3,6 +3,7 @@
 import csv
 import server/scenarios { CommandResult, read_file, run_command, write_file }
 import /src/main
+import /src/rules
 import /src/samples { Sample }
 
 pub fn on_machine(scene: fn()) { scenarios.run(main.main, autostart: false, scene) }
@@ -26,4 +27,11 @@ pub fn requested(group: Str) -> List<Text> {
   csv.rows(saved("requests.csv"), ',')
     .filter(row => row[0] == group)
     .map(row => "{row[1]} {row[3]} {row[5]} {row[6]}")
+}
+
+// The group's first lessons, each as its workbook and its key have it.
+pub fn first_lessons(group: Str, count: Int) -> List<(Text, Text)> {
+  sheets = rules.lessons_in(saved("{group}-workbook.html"))
+  answers = rules.lessons_in(saved("{group}-key.html"))
+  List.filled_by(count, at => (sheets[at], answers[at]))
 }
