@@ -9,7 +9,7 @@ import server/scenarios {
 }
 import ./pages { Pages, edition }
 import ./rules
-import ./scenes/scene { first_lessons, requested, saved }
+import ./scenes/scene { saved }
 
 // These are saved as on Windows.
 const small_outline =
@@ -184,287 +184,6 @@ test "a kill or a power cut leaves no file that contradicts another" with scenar
 
 test "two runs at once act as if one ran after the other" with scenarios {
   with_course(() => check_concurrent("course out", "revised out"))
-}
-
-const weekly_lessons = """
-  lesson: One
-  words: kommen
-
-  lesson: Two
-  words: warten
-  words for buyers: zahlen
-
-  lesson: Three
-  words: lachen
-
-  lesson: Revision
-  """
-
-const weekly_words =
-  "word,meaning\nkommen,to come\nwarten,to wait\nzahlen,to pay\nlachen,to laugh\n"
-
-const coming = "Anna [kommt=kommen].,Anna is coming.,\nPaul [kommt=kommen].,Paul is coming.,\n"
-
-const first_week = "Anna [wartet=warten].,Anna is waiting.,\n"
-  + "Anna [lacht=lachen].,Anna is laughing.,\nPaul [lacht=lachen].,Paul is laughing.,\n"
-
-const written_since =
-  "Paul [wartet=warten].,Paul is waiting.,\nAnna [zahlt=zahlen].,Anna is paying.,\n"
-
-const full_bank = coming + first_week + written_since
-
-// The settings start on line 5.
-fn write_week(settings: Str, bank: Str, lessons: Str = weekly_lessons, folder: Str = "course") {
-  header = "title: German at Work\ngroups: engineers, buyers\nnames: Anna, Paul\n"
-    + "explained words per sentence: 0"
-  write_file("{folder}/outline.txt", "{header}\n{settings}\n{lessons}")
-  write_file("{folder}/words.csv", weekly_words)
-  write_file("{folder}/sentences.csv", "sentence,translation,grammar\n{bank}")
-}
-
-fn build_week(settings: Str, bank: Str, lessons: Str = weekly_lessons) -> CommandResult {
-  write_week(settings, bank, lessons)
-  run_command("course out")
-}
-
-// Starts with a build that's short of sentences on "warten" and "zahlen".
-fn after_first_week(scene: fn()) {
-  with_course(() => {
-    expect build_week("", coming + first_week).stdout.lines() == [
-      "engineers: 9 questions, 4 of 4 reviews, 1 request",
-      "buyers: 9 questions, 4 of 5 reviews, 3 requests",
-    ]
-    scene()
-  })
-}
-
-fn whole_folder() -> List<List<u8>?> {
-  var files = [read_file_bytes("out/requests.csv")].map(it => it)
-  for group in ["engineers", "buyers"] {
-    for name in ["workbook.html", "key.html", "lessons.dat", "lessons.new"] {
-      files.push(read_file_bytes("out/{group}-{name}"))
-    }
-  }
-
-  files
-}
-
-test "a kept lesson outlasts new sentences, meanings, titles and settings" with scenarios {
-  after_first_week(() => {
-    before = first_lessons("buyers", 3)
-    settings = "handed out: 2\nlanguage: de\nsentences per new topic: 1"
-    write_week(settings, written_since + first_week + coming, weekly_lessons.replace("T", "Part T"))
-    write_file("course/words.csv", weekly_words.replace("to ", ""))
-    run = run_command("course out")
-    expect run.exit_code == 0 and run.stdout.count(", 2 lessons kept\n") == 2
-    expect first_lessons("buyers", 2) == before[..2]
-    expect first_lessons("buyers", 3)[2].0.starts_with("<h2>Lesson 3: Part Three</h2>")
-    expect not saved("requests.csv").contains("buyers,2,")
-  })
-}
-
-test "with the number lowered, the lessons after it are built afresh" with scenarios {
-  after_first_week(() => {
-    expect build_week("handed out: 4", full_bank).stdout.lines() == [
-      "engineers: 9 questions, 4 of 4 reviews, 0 requests, 4 lessons kept",
-      "buyers: 9 questions, 4 of 5 reviews, 0 requests, 4 lessons kept",
-    ]
-    expect build_week("handed out for buyers: 1", full_bank).stdout.lines() == [
-      "engineers: 10 questions, 4 of 4 reviews, 0 requests",
-      "buyers: 12 questions, 5 of 5 reviews, 1 request, 1 lesson kept",
-    ]
-  })
-}
-
-test "without an earlier build, the run exits with 2 and makes no folder" with scenarios {
-  with_course(() => {
-    expect build_week("handed out for buyers: 1", full_bank) == CommandResult {
-      exit_code: 2,
-      stderr: "workbooks: can't keep 1 lesson for buyers: \"out/\": no such file or folder\n",
-    }
-
-    expect build_week("handed out: 5", full_bank) == CommandResult {
-      exit_code: 1,
-      stderr: "error: outline.txt:5: the outline has only 4 lessons\n",
-    }
-
-    // This would find the folder, if either of those had made it.
-    expect build_week("handed out: 1", full_bank).stderr.count("no such file or folder") == 2
-  })
-}
-
-fn expect_refusal(settings: Str, lessons: Str, reason: Str) {
-  before = whole_folder()
-  expect build_week(settings, full_bank, lessons)
-    == CommandResult { exit_code: 2, stderr: "workbooks: can't keep {reason}\n" }
-  expect whole_folder() == before
-}
-
-test "a lesson that was never built, or is damaged, exits with 2 and changes nothing"
-    with scenarios {
-  after_first_week(() => {
-    not_built = "the output folder has no record of an earlier build with that many"
-    expect_refusal(
-      "handed out for buyers: 5",
-      weekly_lessons + "\nlesson: Five",
-      "5 lessons for buyers: {not_built}",
-    )
-
-    write_file("out/buyers-lessons.dat", "")
-    expect_refusal(
-      "handed out: 2",
-      weekly_lessons,
-      "2 lessons for buyers: what was saved of them is damaged",
-    )
-
-    remove_file("out/buyers-lessons.dat")
-    expect_refusal("handed out: 2", weekly_lessons, "2 lessons for buyers: {not_built}")
-
-    // A group with nothing handed out doesn't need its record.
-    write_file("out/buyers-lessons.{each("dat", "new")}", "damaged")
-    expect build_week("handed out for engineers: 2", full_bank).exit_code == 0
-  })
-}
-
-test "a kept lesson that now teaches other topics exits with 1, and changes nothing"
-    with scenarios {
-  after_first_week(() => {
-    before = whole_folder()
-    lessons = weekly_lessons.replace("zahlen", "zahlen, lachen")
-    expect build_week("handed out: 2", full_bank, lessons) == CommandResult {
-      exit_code: 1,
-      stderr: "error: outline.txt: lesson 2 has been handed out to buyers, "
-        + "but now also teaches them \"lachen\"\n",
-    }
-
-    expect whole_folder() == before
-    expect build_week("handed out: 2\nhanded out for buyers: 1", full_bank, lessons).exit_code == 0
-  })
-}
-
-test "a kept sentence that has left the bank is only a warning" with scenarios {
-  after_first_week(() => {
-    before = first_lessons("buyers", 1)
-    run = build_week("handed out for buyers: 1", full_bank.replace("Paul is coming", "Paul comes"))
-    expect run.exit_code == 0 and first_lessons("buyers", 1) == before
-    expect run.stderr
-      == "warning: sentences.csv: lesson 1 for buyers keeps \"Paul kommt.\", "
-        + "which is no longer in the bank as \"Paul is coming.\"\n"
-  })
-}
-
-// Checks what a run left, which had the first lesson to keep and may not have finished. Then hands
-// out the whole workbook that's there, and checks that another course doesn't change it.
-fn expect_nothing_lost(kept: [(Text, Text)]) {
-  expect first_lessons("engineers", 1) + first_lessons("buyers", 1) == kept
-  books = ["engineers", "buyers"].map(group => (group, saved("{group}-workbook.html")))
-  for (group, book) in books {
-    key = saved("{group}-key.html")
-    expect rules.lessons_in(key).size == 1 and not key.contains("edition")
-      or edition(key) == edition(book)
-  }
-
-  expect build_week("handed out: 4", coming).exit_code == 0
-  expect first_lessons("engineers", 1) + first_lessons("buyers", 1) == kept
-  for (group, book) in books {
-    expect saved("{group}-workbook.html") == book
-    expect edition(saved("{group}-key.html")) == edition(book)
-  }
-}
-
-test "a kill or a power cut changes no lesson that has been handed out" with scenarios {
-  set_time_limit(120s)
-  after_first_week(() => {
-    kept = first_lessons("engineers", 1) + first_lessons("buyers", 1)
-    write_week("handed out: 1", first_week + written_since)
-    _ = simulate(() => run_command("course out").exit_code)
-    expect_nothing_lost(kept)
-  })
-}
-
-test "nor do two runs in a row on a failing disk" with scenarios {
-  set_time_limit(120s)
-  after_first_week(() => {
-    kept = first_lessons("engineers", 1) + first_lessons("buyers", 1)
-
-    // The first stops anywhere in the engineers' files, and the second before their workbook.
-    for (bank, syncs) in [(first_week + written_since, each(0..26)), (full_bank, each(0..16))] {
-      write_week("handed out: 1", bank)
-      set_disk_fault(:error_after(syncs))
-      expect run_command("course out").exit_code == 3
-      set_disk_fault(:ok)
-    }
-
-    expect_nothing_lost(kept)
-  })
-}
-
-test "a run that keeps lessons and one that replaces them act one after the other" with scenarios {
-  set_time_limit(120s)
-  after_first_week(() => {
-    write_week("handed out: 2", full_bank)
-    write_week("", first_week + written_since, folder: "revised")
-    check_concurrent("course out", "revised out")
-  })
-}
-
-fn catching_up(group: Str) -> List<List<Text>> {
-  rules.lessons_in(saved("{group}-key.html")).map(key => rules.listed(key, "Catching up"))
-}
-
-test "week by week, kept lessons stay as they are and the next one catches up" with scenarios {
-  after_first_week(() => {
-    kept = first_lessons("buyers", 2)
-    expect build_week("handed out: 2", full_bank) == CommandResult {
-      stdout: "engineers: 9 questions, 4 of 4 reviews, 0 requests, 2 lessons kept\n"
-        + "buyers: 10 questions, 5 of 5 reviews, 1 request, 2 lessons kept\n",
-    }
-
-    expect requested("buyers") == ["3 zahlen catch-up 1"]
-    expect catching_up("buyers") == [[], [], ["warten: 3.1 no. 1", "zahlen: 3.1 no. 2"], []]
-    answers = first_lessons("buyers", 3)[2].1.split_text("<li lang=").list()
-    expect answers[1].contains("<b>wartet</b>") and answers[2].contains("<b>zahlt</b>")
-
-    bank = first_week + written_since
-    run = build_week("handed out: 2\nsentences per new topic: 3", bank)
-    expect run.stderr.contains("Paul kommt.")
-      and run.stdout.lines() == [
-        "engineers: 8 questions, 3 of 4 reviews, 2 requests, 2 lessons kept",
-        "buyers: 9 questions, 4 of 5 reviews, 3 requests, 2 lessons kept",
-      ]
-
-    expect build_week("handed out for engineers: 1\nhanded out: 3", bank).stdout.lines() == [
-      "engineers: 8 questions, 2 of 4 reviews, 2 requests, 1 lesson kept",
-      "buyers: 10 questions, 4 of 5 reviews, 1 request, 3 lessons kept",
-    ]
-
-    // Lesson 3 was built to have three sentences on "lachen", whatever the outline says now.
-    expect requested("buyers") == ["4 kommen review 1"]
-    expect catching_up("buyers")[3].map(item => copy item.cut(':').0) == ["lachen", "zahlen"]
-
-    expect build_week("handed out: 4\nhanded out for engineers: 0", full_bank) == CommandResult {
-      stdout: "engineers: 10 questions, 4 of 4 reviews, 0 requests\n"
-        + "buyers: 10 questions, 4 of 5 reviews, 0 requests, 4 lessons kept\n",
-    }
-
-    expect first_lessons("buyers", 2) == kept
-  })
-}
-
-test "a debt that can't be met is one request, and only moves on with its lesson" with scenarios {
-  after_first_week(() => {
-    bank = coming + first_week
-    expect build_week("handed out: 2", bank).stdout.lines()[1]
-      == "buyers: 9 questions, 4 of 5 reviews, 1 request, 2 lessons kept"
-    expect requested("buyers") == ["3 zahlen catch-up 2"]
-    expect catching_up("buyers")[2].has("zahlen: missing") and catching_up("buyers")[3] == []
-    expect rules.listed(first_lessons("buyers", 3)[2].1, "Reviews due").has("zahlen: missing")
-
-    // A review that's made up for later still wasn't in the lesson where it fell due.
-    expect build_week("handed out: 3", full_bank).stdout.lines()[1]
-      == "buyers: 10 questions, 4 of 5 reviews, 1 request, 3 lessons kept"
-    expect requested("buyers") == ["4 zahlen catch-up 1"]
-  })
 }
 
 fn mode_of(name: Str) -> Int {

@@ -1,7 +1,8 @@
 // What the tests in this folder and in main.tests share. Each runs the real main on a simulated
 // machine, usually as `workbooks course out`.
 import csv
-import server/scenarios { CommandResult, read_file, run_command, write_file }
+import io
+import server/scenarios { CommandResult, read_file, read_file_bytes, run_command, write_file }
 import /src/main
 import /src/rules
 import /src/samples { Sample }
@@ -18,6 +19,12 @@ pub fn write_course(sample: Sample, folder: Str = "course") {
 pub fn build(sample: Sample) -> CommandResult {
   write_course(sample)
   run_command("course out")
+}
+
+// Every file in the output folder, by its name.
+pub fn output() -> Map<Text, List<u8>> {
+  names = io.list_names("out") catch io.Error { reason: :missing, .. } { [] }
+  Map.of(names, name => (name, read_file_bytes("out/{name}") else panic("{name} is unreadable")))
 }
 
 pub fn saved(name: Str) -> Text { read_file("out/{name}") else panic("{name} wasn't saved") }
