@@ -1,15 +1,12 @@
 // These tests run the real main on a simulated machine.
 import csv
-import file_details
-import io
 import random
 import server/scenarios {
-  CommandResult, check_concurrent, read_file, read_file_bytes, remove_file, run_command,
-  set_disk_fault, write_file,
+  CommandResult, check_concurrent, read_file, run_command, set_disk_fault, write_file,
 }
-import ./pages { Pages, edition }
+import ./pages { Pages }
 import ./rules
-import ./scenes/scene { saved }
+import ./scenes/scene { most_syncs, saved }
 
 // These are saved as on Windows.
 const small_outline =
@@ -129,9 +126,6 @@ test "a course that can't be read exits with 2" with scenarios {
   })
 }
 
-// A run for one group needs no more than this.
-const most_syncs = 32
-
 test "a failing disk exits with 3, and leaves no file that contradicts another" with scenarios {
   with_course(() => {
     _ = run_command("revised out")
@@ -184,155 +178,4 @@ test "a kill or a power cut leaves no file that contradicts another" with scenar
 
 test "two runs at once act as if one ran after the other" with scenarios {
   with_course(() => check_concurrent("course out", "revised out"))
-}
-
-fn mode_of(name: Str) -> Int {
-  (file_details.metadata("out/{name}", follow: false) else panic("{name} isn't there")).mode
-}
-
-fn hand_out(count: Int) {
-  write_file("revised/outline.txt", "{small_outline}handed out: {count}")
-}
-
-test "a rebuild leaves a private key and record private" with scenarios {
-  with_course(() => {
-    _ = run_command("course out")
-    for name in ["buyers-key.html", "buyers-lessons.dat"] {
-      file_details.chmod("out/{name}", 0o600)
-    }
-
-    hand_out(each(0, 1))
-    expect run_command("revised out").exit_code == 0
-    expect (mode_of("buyers-key.html"), mode_of("buyers-lessons.dat")) == (0o600, 0o600)
-  })
-}
-
-table Saved | file: Str              | marker: Str {
-  workbook  | "buyers-workbook.html" | "Workbook for"
-  key       | "buyers-key.html"      | "Key for"
-  record    | "buyers-lessons.dat"   | "Ich!"
-  requests  | "requests.csv"         | "sentences needed"
-}
-
-// The modes are in the order of `Saved.all`. They're synced, or a power cut could undo them.
-fn set_modes(modes: [Int]) {
-  for at, kind in Saved.all {
-    file_details.chmod("out/{kind.file}", modes[at])
-    io.sync("out/{kind.file}")
-  }
-}
-
-// Whatever a file in the folder is called, its contents show which of the four it stands for.
-fn expect_none_more_open_than(modes: [Int]) {
-  for name in io.list_names("out") {
-    contents = io.read("out/{name}")
-    at = Saved.all.find_where(kind => contents.contains(kind.marker)) else continue
-    expect (name, mode_of(name) & ~modes[at]) == (name, 0)
-  }
-}
-
-fn expect_rebuild_leaves(modes: [Int]) {
-  expect run_command("revised out").exit_code == 0
-  expect io.list_names("out") == Saved.all.map(kind => copy kind.file).sorted()
-  expect Saved.all.map(kind => mode_of(kind.file)) == modes
-}
-
-// A workbook that its owner can't write is refused, so only the others may be read-only.
-test "each file that's replaced keeps its mode" (drawn: (u8, u8, u8, u8)) with scenarios {
-  set_time_limit(120s)
-  modes = [drawn.0 | 0o200, drawn.1, drawn.2, drawn.3].map(bits => 0o400 | Int(bits))
-  with_course(() => {
-    _ = run_command("course out")
-    set_modes(modes)
-    for count in [0, 1] {
-      hand_out(count)
-      expect_rebuild_leaves(modes)
-    }
-  })
-}
-
-// No two are the same, and none has all the rights of a new file.
-const private_modes: List<Int> = [0o640, 0o600, 0o604, 0o620]
-
-test "a kill or a power cut opens no file to more people, then or in the next run" with scenarios {
-  set_time_limit(120s)
-  with_course(() => {
-    _ = run_command("course out")
-    set_modes(private_modes)
-    hand_out(each(0, 1))
-    _ = simulate(() => run_command("revised out").exit_code)
-    expect_none_more_open_than(private_modes)
-    expect_rebuild_leaves(private_modes)
-  })
-}
-
-// Returns whether the run got to its end before the disk failed.
-fn run_until_disk_fails(syncs: Int) -> Bool {
-  set_disk_fault(:error_after(syncs), optional: true)
-  exit_code = run_command("revised out").exit_code
-  set_disk_fault(:ok)
-  exit_code == 0
-}
-
-test "nor does a failing disk, in two runs in a row" with scenarios {
-  set_time_limit(120s)
-  with_course(() => {
-    _ = run_command("course out")
-    set_modes(private_modes)
-    syncs = each(0..=most_syncs)
-    for count in each([0, 0], [0, 1], [1, 0]) {
-      hand_out(count)
-      expect run_until_disk_fails(syncs) or syncs < most_syncs
-      expect_none_more_open_than(private_modes)
-    }
-
-    expect_rebuild_leaves(private_modes)
-  })
-}
-
-test "a record that's made private after a run was cut short stays private" with scenarios {
-  set_time_limit(120s)
-  with_course(() => {
-    _ = run_command("course out")
-    _ = run_until_disk_fails(each(0..=most_syncs))
-    file_details.chmod("out/buyers-lessons.dat", 0o600)
-    expect_rebuild_leaves([0o644, 0o644, 0o600, 0o644])
-  })
-}
-
-fn replace_with_link(name: Str, target: Path) {
-  io.remove("out/{name}")
-  file_details.make_symlink(target, "out/{name}")
-}
-
-// A file that's replaced gets another inode.
-fn listing() -> List<(Text, Int?)> {
-  io.list_names("out")
-    .map(name => (name, file_details.metadata("out/{name}", follow: false)?.inode))
-}
-
-test "a workbook, key or record that's a link is refused, and nothing changes" with scenarios {
-  with_course(() => {
-    _ = run_command("course out")
-    name = "buyers-{each("workbook.html", "key.html", "lessons.dat", "lessons.new")}"
-    write_file("out/real", read_file_bytes("out/{name}") else [])
-    (count, target) = each((0, "real"), (1, "real"), (0, "missing"), (0, "../course/words.csv"))
-    replace_with_link(name, system.any_path(target))
-    hand_out(count)
-
-    before = listing()
-    run = run_command("revised out")
-    expect run.exit_code == 3
-    expect run.stderr.ends_with("the output is incomplete: \"out/{name}\": access is denied\n")
-    expect listing() == before
-  })
-}
-
-test "requests that are a link are replaced by a file that nobody else can read" with scenarios {
-  with_course(() => {
-    _ = run_command("course out")
-    replace_with_link("requests.csv", "../course/words.csv")
-    expect_rebuild_leaves([0o644, 0o644, 0o644, 0o600])
-    expect read_file("course/words.csv") == small_words
-  })
 }

@@ -2,10 +2,21 @@
 // machine, usually as `workbooks course out`.
 import csv
 import io
-import server/scenarios { CommandResult, read_file, read_file_bytes, run_command, write_file }
+import server/scenarios {
+  CommandResult, read_file, read_file_bytes, run_command, set_disk_fault, write_file,
+}
 import /src/main
 import /src/rules
 import /src/samples { Sample }
+
+// A course with one word and one sentence.
+pub const small = Sample {
+  lessons: "lesson: One\nwords: ich\nlesson: Two",
+  words: ["ich|I"],
+  sentences: ["Ich!|Me!"],
+}
+
+pub const revised = Sample { ..small, sentences: ["Ich!|Me!", "Ich?|Me?"] }
 
 pub fn on_machine(scene: fn()) { scenarios.run(main.main, autostart: false, scene) }
 
@@ -19,6 +30,17 @@ pub fn write_course(sample: Sample, folder: Str = "course") {
 pub fn build(sample: Sample) -> CommandResult {
   write_course(sample)
   run_command("course out")
+}
+
+// A run for one group needs no more than this.
+pub const most_syncs = 32
+
+// The run may finish first, if it needs no more syncs than that.
+pub fn run_until_disk_fails(syncs: Int) -> CommandResult {
+  set_disk_fault(:error_after(syncs), optional: true)
+  run = run_command("course out")
+  set_disk_fault(:ok)
+  run
 }
 
 // Every file in the output folder, by its name.
