@@ -2,8 +2,75 @@
 import server/scenarios { check_concurrent, run_command, set_disk_fault }
 import /src/pages { edition }
 import /src/rules
+import /src/samples { Sample }
 import ./kept_lessons { after_first_week, coming, first_week, full_bank, week, written_since }
-import ./scene { build, first_lessons, saved, write_course }
+import ./scene {
+  Folder, build, first_lessons, most_syncs, on_machine, output, revised, run_until_disk_fails,
+  saved, small, write_course,
+}
+
+// With nothing handed out
+
+// Builds both courses, and returns their files. The folder is left with the old course's, and the
+// next run is of the new one.
+fn old_and_new_files(old_course: Sample, new_course: Sample) -> (Folder, Folder) {
+  _ = build(new_course)
+  new_files = output()
+  _ = build(old_course)
+  write_course(new_course)
+  (output(), new_files)
+}
+
+test "a failing disk exits with 3, and leaves no file that contradicts another" with scenarios {
+  on_machine(() => {
+    (old_files, new_files) = old_and_new_files(small, revised)
+    exit_code = run_until_disk_fails(each(0..=most_syncs)).exit_code
+    left = output()
+    expect exit_code == 3 or (exit_code == 0 and left == new_files)
+
+    workbook = "buyers-workbook.html"
+    same_run = if left.get(workbook) == new_files[workbook] { new_files } else { old_files }
+    for name in [workbook, "buyers-key.html", "requests.csv"] {
+      expect not left.has(name) or left[name] == same_run[name]
+    }
+  })
+}
+
+test "a kill or a power cut leaves no file that contradicts another" with scenarios {
+  set_time_limit(120s)
+  on_machine(() => {
+    groups = "buyers, cooks"
+    (old_files, new_files) =
+      old_and_new_files(Sample { ..small, groups }, Sample { ..revised, groups })
+    exit_code = simulate(() => run_command("course out").exit_code)
+    left = output()
+    if exit_code == 0 { expect left == new_files }
+
+    for group in ["buyers", "cooks"] {
+      (workbook, key) = ("{group}-workbook.html", "{group}-key.html")
+      same_run = if left.get(workbook) == new_files[workbook] { new_files } else { old_files }
+      expect left.get(workbook) == same_run[workbook]
+      expect not left.has(key) or left[key] == same_run[key]
+    }
+
+    // The requests go with all the files.
+    expect not left.has("requests.csv") or has_all(left, new_files) or has_all(left, old_files)
+
+    expect run_command("course out").exit_code == 0 and output() == new_files
+  })
+}
+
+fn has_all(folder: Folder, files: Folder) -> Bool {
+  files.all((name, contents) => folder.get(name) == contents)
+}
+
+test "two runs at once act as if one ran after the other" with scenarios {
+  on_machine(() => {
+    write_course(small)
+    write_course(revised, folder: "revised")
+    check_concurrent("course out", "revised out")
+  })
+}
 
 // With lessons to keep
 

@@ -5,6 +5,7 @@ import io
 import server/scenarios {
   CommandResult, read_file, read_file_bytes, run_command, set_disk_fault, write_file,
 }
+import /src/course { Files }
 import /src/main
 import /src/rules
 import /src/samples { Sample }
@@ -20,12 +21,13 @@ pub const revised = Sample { ..small, sentences: ["Ich!|Me!", "Ich?|Me?"] }
 
 pub fn on_machine(scene: fn()) { scenarios.run(main.main, autostart: false, scene) }
 
-pub fn write_course(sample: Sample, folder: Str = "course") {
-  files = sample.files()
+pub fn write_files(files: Files, folder: Str = "course") {
   write_file("{folder}/outline.txt", files.outline)
   write_file("{folder}/words.csv", files.words)
   write_file("{folder}/sentences.csv", files.sentences)
 }
+
+pub fn write_course(sample: Sample, folder: Str = "course") { write_files(sample.files(), folder) }
 
 pub fn build(sample: Sample) -> CommandResult {
   write_course(sample)
@@ -43,8 +45,10 @@ pub fn run_until_disk_fails(syncs: Int) -> CommandResult {
   run
 }
 
-// Every file in the output folder, by its name.
-pub fn output() -> Map<Text, List<u8>> {
+// Each file's contents, by its name.
+pub type Folder = Map<Text, List<u8>>
+
+pub fn output() -> Folder {
   names = io.list_names("out") catch io.Error { reason: :missing, .. } { [] }
   Map.of(names, name => (name, read_file_bytes("out/{name}") else panic("{name} is unreadable")))
 }
