@@ -60,3 +60,19 @@ test "a figure with a sign or a point is another word than the one without" {
     message: "\"-5°C\" isn't in the word list or among the names",
   }
 }
+
+test "the figures that README.md gives as limits are only whole in brackets" {
+  for (figure, cut_up) in [
+    ("-½", "½"),
+    ("-€ 5", "€|5"),
+    ("5 ‰", "5"),
+    ("50％", "50"),
+    ("٥٠٪", "٥٠"),
+    ("10 000", "10|000"),
+    ("10 %–12 %", "10|%–12|%"),
+  ] {
+    expect tiles(figure).join("|") == cut_up and tiles("[{figure}]") == [figure]
+  }
+
+  expect tiles("[10%]-[12%]") == ["10%", "-12%"] and tiles("[10%-12%]") == ["10%-12%"]
+}

@@ -2,12 +2,14 @@
 // too, each on one topic.
 import csv
 import random
-import server/scenarios { CommandResult, run_command }
+import server/scenarios { CommandResult, remove_file, run_command }
 import ./course { Files }
 import ./pages { Pages }
 import ./rules
-import ./samples { Sample }
-import ./scenes/scene { build, on_machine, output, revised, saved, small, write_files }
+import ./samples { Sample, teaching }
+import ./scenes/scene {
+  build, on_machine, output, revised, saved, small, write_course, write_files,
+}
 
 test "writes a workbook, a key and requests, and drops a request once it's met" with scenarios {
   on_machine(() => {
@@ -21,6 +23,67 @@ test "writes a workbook, a key and requests, and drops a request once it's met" 
     expect build(revised)
       == CommandResult { stdout: "buyers: 3 questions, 1 of 1 review, 0 requests\n" }
     expect saved("requests.csv").lines().size == 1
+  })
+}
+
+const coming = Sample {
+  names: "Anna",
+  per_new_topic: 1,
+  lessons: teaching(["kommen"]),
+  words: ["kommen|to come"],
+}
+
+test "grammar is reviewed as words are" with scenarios {
+  on_machine(() => {
+    sample = Sample {
+      ..coming,
+      lessons: coming.lessons + "lesson: Two\ngrammar: past" + "\nlesson: Revision".repeat(6),
+      sentences: ["Anna [kommt=kommen].|Anna is coming.", "Anna [kam=kommen].|Anna came.|past"],
+    }
+
+    expect build(sample)
+      == CommandResult { stdout: "buyers: 6 questions, 5 of 5 reviews, 0 requests\n" }
+  })
+}
+
+test "a sentence may have as many words explained as the outline allows" with scenarios {
+  on_machine(() => {
+    sample = Sample {
+      ..coming,
+      per_new_topic: 2,
+      explained: 2,
+      words: ["kommen|to come", "wir|we", "heute|today", "spät|late"],
+      sentences: [
+        "Wir kommen heute.|We are coming today.",
+        "Wir kommen heute spät.|We are coming late today.",
+      ],
+    }
+
+    expect build(sample)
+      == CommandResult { stdout: "buyers: 1 question, 0 of 0 reviews, 1 request\n" }
+    book = saved("buyers-workbook.html")
+    expect book.count("<p class='gloss'>") == 2
+    expect book.contains(">wir</b> = ") and book.contains(">heute</b> = ")
+  })
+}
+
+test "a request names the nearest sentence, and the grammar that only others are taught"
+    with scenarios {
+  on_machine(() => {
+    lessons = "# Only the engineers learn the past.\n{coming.lessons}grammar for engineers: past"
+    write_files(Files {
+      ..Sample { ..coming, groups: "engineers, buyers", lessons }.files(),
+      words: "\u{feff}Note;Meaning;Word\r\nirregular;to come;kommen\r\n",
+      sentences: "grammar\tsentence\ttranslation\npast\tAnna [kam=kommen].\tAnna came.\n",
+    })
+
+    expect run_command("course out") == CommandResult {
+      stdout: "engineers: 1 question, 0 of 0 reviews, 0 requests\n"
+        + "buyers: 0 questions, 0 of 0 reviews, 1 request\n",
+    }
+
+    expect saved("requests.csv").lines()[1..]
+      == ["buyers,1,word,kommen,to come,practice,1,Anna kam.,2,past"]
   })
 }
 
@@ -51,6 +114,24 @@ test "a mistake in the course exits with 1, and writes nothing" with scenarios {
     write_files(Files { ..sample.files(), outline: as_on_windows(sample.files().outline) })
     expect run_command("course out") == error
     expect output().is_empty()
+  })
+}
+
+test "a word with two meanings exits with 1" with scenarios {
+  on_machine(() => {
+    expect build(Sample { lessons: teaching(["Bank"]), words: ["Bank|bench", "Bank|bank"] })
+      == CommandResult { exit_code: 1, stderr: "error: words.csv:3: \"Bank\" is listed twice\n" }
+  })
+}
+
+test "a course with no bank exits with 2" with scenarios {
+  on_machine(() => {
+    write_course(coming)
+    remove_file("course/sentences.csv")
+    expect run_command("course out") == CommandResult {
+      exit_code: 2,
+      stderr: "workbooks: \"course/sentences.csv\": no such file or folder\n",
+    }
   })
 }
 

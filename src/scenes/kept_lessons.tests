@@ -141,7 +141,7 @@ test "a lesson that was never built, or is damaged, exits with 2 and changes not
 
     expect_refusal(longer, "5 lessons for buyers: {not_built}")
 
-    write_file("out/buyers-lessons.dat", "")
+    write_file("out/buyers-lessons.dat", each("", "not a record\n"))
     expect_refusal(week("handed out: 2"), "2 lessons for buyers: what was saved of them is damaged")
 
     remove_file("out/buyers-lessons.dat")

@@ -39,7 +39,7 @@ test "every sentence that's left out gets its warning" with scenarios {
   })
 }
 
-// Set phrases
+// Set phrases and names
 
 const giving_up = Sample {
   per_new_topic: 1,
@@ -109,6 +109,26 @@ test "punctuation only breaks a set phrase if it's between the words" with scena
 
     expect build(answer)
       == CommandResult { stdout: "buyers: 1 question, 0 of 0 reviews, 0 requests\n" }
+  })
+}
+
+test "a name of two words is only read as one in brackets" with scenarios {
+  on_machine(() => {
+    sample = Sample {
+      names: "Hotel Sonne",
+      per_new_topic: 1,
+      lessons: teaching(["ich, anrufen, der"]),
+      words: ["ich|I", "anrufen|to call", "der|the"],
+      sentences: [
+        "Ich [rufe=anrufen] [das=der] [Hotel Sonne] [an=anrufen].|I call the Hotel Sonne.",
+        "Ich [rufe=anrufen] [das=der] Hotel Sonne [an=anrufen]!|I call the Hotel Sonne!",
+      ],
+    }
+
+    expect build(sample) == CommandResult {
+      stdout: "buyers: 1 question, 0 of 0 reviews, 0 requests\n",
+      stderr: left_out_at([3], `"Hotel" isn't in the word list or among the names`),
+    }
   })
 }
 
@@ -281,5 +301,13 @@ test "a figure that's to be put in order keeps its decimal point" with scenarios
       == CommandResult { stdout: "buyers: 1 question, 0 of 0 reviews, 0 requests\n" }
     expect tiles().sorted() == [".5", "add", "mm"]
     expect key_sentences() == ["Add .5 mm."]
+  })
+}
+
+test "brackets keep a fraction's minus sign" with scenarios {
+  on_machine(() => {
+    expect build(Sample { ..adding, sentences: ["Add [-½] mm.|Addiere -½ mm."] })
+      == CommandResult { stdout: "buyers: 1 question, 0 of 0 reviews, 0 requests\n" }
+    expect tiles().sorted() == ["-½", "add", "mm"]
   })
 }
