@@ -1,7 +1,7 @@
 # Notes
 
 ## Open questions
-None.
+Should a `)` that finishes a tagged word's spelling break a set phrase? Today it does, as any `)` between two words would. So with "Kollege Meier" listed, `[Kollege(n)=Kollege] Meier` is read as separate words with no warning, though `[Kollegen=Kollege] Meier` needs brackets. Rule 7 could be read as forbidding that.
 
 ## Rules that must always hold
 1. I'm never asked to use a word that my group hasn't been taught, unless it's explained right there, and never grammar that we haven't been taught.
